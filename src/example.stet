@@ -1,0 +1,19 @@
+// What the group knows about its example objects.
+import big { Integer }
+
+pub type Value = number(Integer) | label(Bool)
+
+pub Value is Shown {
+  fn text(self) -> Text {
+    match self {
+      :number(number) => "{number}"
+      :label(answer) => if answer { "yes" } else { "no" }
+    }
+  }
+}
+
+// An object's values, by column. A value that's missing has no entry.
+pub data Example { values: Map<Text, Value> = Map() }
+
+// Examples by their names, in the order that they arrived.
+pub type Examples = Map<Text, Example>

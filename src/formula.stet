@@ -1,0 +1,110 @@
+// Formulas in an example's properties, worked out with integers of any size.
+import big { Integer }
+import ./example { Example }
+
+pub type Formula =
+  | property(Text)
+  | constant(Int)
+  | unary(Unary, Formula)
+  | binary(Binary, Formula, Formula)
+
+pub type Unary = half_down | half_up | square
+pub type Binary = plus | minus | times | least | greatest
+
+// What a formula means in mathematics. It has no value if a property that it names is missing.
+pub spec fn Formula.exact(self, example: Example) -> Int? {
+  match self {
+    :property(name) => if example.values.get(name) is some(:number(n)) { n.value() } else { none }
+    :constant(n) => n
+    :unary(operation, operand) => operation.exact(try operand.exact(example))
+    :binary(operation, left, right) =>
+      operation.exact(try left.exact(example), try right.exact(example))
+  }
+}
+
+spec fn Unary.exact(self, n: Int) -> Int {
+  match self {
+    :half_down => n.floor_div(2)
+    :half_up => n - n.floor_div(2)
+    :square => n * n
+  }
+}
+
+spec fn Binary.exact(self, a: Int, b: Int) -> Int {
+  match self {
+    :plus => a + b
+    :minus => a - b
+    :times => a * b
+    :least => min(a, b)
+    :greatest => max(a, b)
+  }
+}
+
+pub fn Formula.evaluate(self, example: Example) -> Integer? {
+  claim (result is none) == (@exact(example) is none)
+  claim if result is some(n) { @exact(example) == n.value() }
+
+  match self {
+    :property(name) => if example.values.get(name) is some(:number(n)) { n } else { none }
+    :constant(n) => Integer.from_int(n)
+    :unary(operation, operand) => operation.apply(try operand.evaluate(example))
+    :binary(operation, left, right) =>
+      operation.apply(try left.evaluate(example), try right.evaluate(example))
+  }
+}
+
+fn Unary.apply(self, n: Integer) -> Integer {
+  claim result.value() == @exact(n.value())
+
+  match self {
+    :half_down => n.shr(1)
+    :half_up => n.add_int(1).shr(1)
+    :square => n.mul(n)
+  }
+}
+
+fn Binary.apply(self, a: Integer, b: Integer) -> Integer {
+  claim result.value() == @exact(a.value(), b.value())
+
+  match self {
+    :plus => a.add(b)
+    :minus => a.sub(b)
+    :times => a.mul(b)
+    :least => if a.compare(b) <= 0 { a } else { b }
+    :greatest => if a.compare(b) >= 0 { a } else { b }
+  }
+}
+
+pub fn Formula.mentions(self, property: Str) -> Bool {
+  match self {
+    :property(name) => name == property
+    :constant(_) => false
+    :unary(_, operand) => operand.mentions(property)
+    :binary(_, left, right) => left.mentions(property) or right.mentions(property)
+  }
+}
+
+pub Formula is Shown {
+  fn text(self) -> Text {
+    match self {
+      :property(name) => name
+      :constant(n) => "{n}"
+      :unary(:half_down, operand) => "floor({operand.as_factor()} / 2)"
+      :unary(:half_up, operand) => "ceil({operand.as_factor()} / 2)"
+      :unary(:square, operand) => if operand is :property(_) {
+        "{operand}^2"
+      } else {
+        "({operand})^2"
+      }
+      :binary(:plus, left, right) => "{left} + {right}"
+      :binary(:minus, left, right) => "{left} - {right.as_factor()}"
+      :binary(:times, left, right) => "{left.as_factor()} * {right.as_factor()}"
+      :binary(:least, left, right) => "min({left}, {right})"
+      :binary(:greatest, left, right) => "max({left}, {right})"
+    }
+  }
+}
+
+fn Formula.as_factor(self) -> Text {
+  if self is :binary(:plus | :minus, _, _) { "({self})" } else { "{self}" }
+}

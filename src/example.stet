@@ -17,3 +17,8 @@ pub data Example { values: Map<Text, Value> = Map() }
 
 // Examples by their names, in the order that they arrived.
 pub type Examples = Map<Text, Example>
+
+// True if this has all of the values that `earlier` has, and perhaps more.
+pub spec fn Example.extends(self, earlier: Example) -> Bool {
+  every column, value in earlier.values { @values.get(column) == value }
+}

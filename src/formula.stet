@@ -76,12 +76,22 @@ fn Binary.apply(self, a: Integer, b: Integer) -> Integer {
 }
 
 pub fn Formula.mentions(self, property: Str) -> Bool {
+  claim every example: Example {
+    if result and not example.values.has(property) { @exact(example) is none }
+  }
+
   match self {
     :property(name) => name == property
     :constant(_) => false
     :unary(_, operand) => operand.mentions(property)
     :binary(_, left, right) => left.mentions(property) or right.mentions(property)
   }
+}
+
+// Learning more about an example can't change a value that a formula already had there.
+pub proof fn Formula.keeps_value(self, earlier: Example, later: Example) {
+  require later.extends(earlier)
+  claim if @exact(earlier) is not none { @exact(later) == @exact(earlier) }
 }
 
 pub Formula is Shown {

@@ -2,6 +2,7 @@
 import big { Integer }
 import ./example { Example, Value }
 import ./formula { Formula }
+import ./statement { Statement }
 
 pub fn depth() -> Formula { :property("depth") }
 pub fn dim() -> Formula { :property("dim") }
@@ -20,4 +21,12 @@ pub fn example_of(text: Str) -> Example {
   }
 
   example
+}
+
+pub fn depth_at_most_dim() -> Statement {
+  Statement { target: "depth", direction: :at_most, bound: dim() }
+}
+
+pub fn depth_at_least_dim() -> Statement {
+  Statement { target: "depth", direction: :at_least, bound: dim() }
 }

@@ -1,0 +1,105 @@
+// An inequality such as "depth >= dim if cm", and what one example says about it.
+import big { Integer }
+import ./example { Example }
+import ./formula { Formula }
+
+pub table Direction | symbol: Str {
+  at_most           | "<="
+  at_least          | ">="
+}
+
+pub data Condition { label: Text, answer: Bool }
+
+pub data Statement {
+  target: Text,
+  direction: Direction,
+  bound: Formula,
+  conditions: List<Condition> = [],
+}
+
+pub type Verdict = does_not_apply | strict | equal | broken
+
+// What an example says about a statement, in mathematics.
+pub spec fn Statement.exact_verdict(self, example: Example) -> Verdict {
+  if any condition in @conditions {
+    example.values.get(condition.label) != :label(condition.answer)
+  } {
+    return :does_not_apply
+  }
+
+  some(:number(target)) = example.values.get(@target) else return :does_not_apply
+  bound = @bound.exact(example) else return :does_not_apply
+  if target.value() == bound { return :equal }
+  holds = match @direction {
+    :at_most => target.value() < bound
+    :at_least => target.value() > bound
+  }
+
+  if holds { :strict } else { :broken }
+}
+
+pub spec fn Statement.is_broken_by(self, example: Example) -> Bool {
+  @exact_verdict(example) is :broken
+}
+
+pub fn Condition.is_met_by(self, example: Example) -> Bool {
+  example.values.get(@label) is some(:label(answer)) and answer == @answer
+}
+
+// Returns the room between the target and its bound, which is negative for a counterexample, or
+// none if the statement doesn't apply.
+pub fn Statement.slack(self, example: Example) -> Integer? {
+  if not @conditions.all(condition => condition.is_met_by(example)) { return none }
+  some(:number(target)) = example.values.get(@target) else return none
+  bound = try @bound.evaluate(example)
+  match @direction {
+    :at_most => bound.sub(target)
+    :at_least => target.sub(bound)
+  }
+}
+
+pub fn Statement.verdict(self, example: Example) -> Verdict {
+  claim result == @exact_verdict(example)
+
+  slack = @slack(example) else return :does_not_apply
+  match slack.compare(Integer.from_int(0)) {
+    0 => :equal
+    1 => :strict
+    else => :broken
+  }
+}
+
+pub fn Statement.mentions(self, column: Str) -> Bool {
+  @target == column
+    or @bound.mentions(column)
+    or @conditions.any(condition => condition.label == column)
+}
+
+// A missing value counts neither for nor against a statement.
+pub proof fn Statement.ignores_missing(self, example: Example, column: Text) {
+  require not example.values.has(column)
+  claim if @mentions(column) { @verdict(example) is :does_not_apply }
+}
+
+// Learning more about a counterexample can't stop it from being one.
+pub proof fn Statement.stays_broken(self, earlier: Example, later: Example) {
+  require later.extends(earlier)
+  claim if @is_broken_by(earlier) { @is_broken_by(later) }
+
+  @bound.keeps_value(earlier, later)
+}
+
+pub Condition is Shown {
+  fn text(self) -> Text {
+    if @answer { @label } else { "not {@label}" }
+  }
+}
+
+pub Statement is Shown {
+  fn text(self) -> Text {
+    inequality = "{@target} {@direction.symbol} {@bound}"
+    if @conditions.is_empty() { return inequality }
+    conditions = @conditions.map(condition => condition.text()).join(" and ")
+    "{inequality} if {conditions}"
+  }
+}

@@ -1,0 +1,103 @@
+// Merges incoming rows with the saved examples, as additions or as corrections.
+import ./example { Example, Examples, Value }
+
+// A none says that the value is unknown. A column that the row is silent about has no entry.
+pub type Row = Map<Text, Value?>
+
+// Rows by the names of their examples.
+pub type Rows = Map<Text, Row>
+
+pub type MergeError =
+  | conflict(name: Text, column: Text, saved: Value, given: Value)
+  | no_such_example(name: Text)
+  | mixed_column(column: Text, has_number: Text, has_label: Text)
+
+// Adds new examples, and fills in values that were missing.
+pub fn with_additions(saved: Examples, rows: Rows) -> Examples {
+  // No saved value is changed or lost.
+  claim if succeeds {
+    every name, example in saved { result.get(name) is some(now) and now.extends(example) }
+  }
+
+  claim if succeeds {
+    every name, row in rows { result.get(name) is some(now) and has_values_of(now, row) }
+  }
+
+  var examples = saved
+  for name, row in rows {
+    examples[name] = filled_in(name, saved.get(name) else Example {}, row)
+  }
+
+  check_kinds(examples)
+  examples
+}
+
+spec fn has_values_of(example: Example, row: Row) -> Bool {
+  every column, cell in row { cell is none or example.values.get(column) == cell }
+}
+
+fn filled_in(name: Str, saved: Example, row: Row) -> Example {
+  claim if succeeds { result.extends(saved) and has_values_of(result, row) }
+
+  var example = saved
+  for column, cell in row {
+    given = cell else continue
+    if saved.values.get(column) is some(value) and value != given {
+      fail MergeError.conflict(name, column, value, given)
+    }
+
+    example.values[column] = given
+  }
+
+  example
+}
+
+// Replaces saved values, and erases those that a row calls unknown.
+pub fn with_corrections(saved: Examples, rows: Rows) -> Examples {
+  // An example that no row names is left alone.
+  claim if succeeds {
+    every name: Text {
+      rows.has(name) or identical(result.get(name), saved.get(name))
+    }
+  }
+
+  var examples = saved
+  for name, row in rows {
+    example = saved.get(name) else fail MergeError.no_such_example(name)
+    examples[name] = corrected(example, row)
+  }
+
+  check_kinds(examples)
+  examples
+}
+
+fn corrected(take example: Example, row: Row) -> Example {
+  for column, cell in row {
+    if cell is some(value) {
+      example.values[column] = value
+    } else {
+      example.values.swap_remove(column)
+    }
+  }
+
+  example
+}
+
+// A label that was typed as 1 in one row would otherwise be passed over as missing.
+fn check_kinds(examples: Examples) {
+  var with_number = Map<Text, Text>(), with_label = Map<Text, Text>()
+  for name, example in examples {
+    for column, value in example.values {
+      match value {
+        :number(_) => with_number[column] = name
+        :label(_) => with_label[column] = name
+      }
+    }
+  }
+
+  for column, has_number in with_number {
+    if with_label.get(column) is some(has_label) {
+      fail MergeError.mixed_column(column, has_number, has_label)
+    }
+  }
+}

@@ -1,0 +1,29 @@
+import ./helpers { examples_of, rows_of }
+
+fn saved() -> Examples { examples_of("A: dim=3 cm=yes; B: dim=2") }
+
+test "adding brings new examples and fills gaps, and may repeat what's saved" {
+  expect with_additions(saved(), rows_of("B: dim=2 cm=no; C: depth=1; D:"))
+    == examples_of("A: dim=3 cm=yes; B: dim=2 cm=no; C: depth=1; D:")
+}
+
+test "adding neither changes nor erases a value" {
+  expect with_additions(saved(), rows_of("A: dim=4")) fails :conflict("A", "dim", _, _)
+  expect with_additions(saved(), rows_of("A: dim=?")) == saved()
+}
+
+test "a correction replaces or erases just the values that it names" {
+  expect with_corrections(saved(), rows_of("A: cm=?; B: dim=5 depth=1"))
+    == examples_of("A: dim=3; B: dim=5 depth=1")
+}
+
+test "only a saved example can be corrected" {
+  expect with_corrections(saved(), rows_of("a: dim=1")) fails :no_such_example("a")
+}
+
+test "a column holds numbers or labels, and not both" {
+  expect with_additions(saved(), rows_of("C: cm=1")) fails :mixed_column("cm", "C", "A")
+  expect with_corrections(saved(), rows_of("B: dim=no")) fails :mixed_column("dim", "A", "B")
+  expect with_corrections(saved(), rows_of("A: dim=yes; B: dim=no"))
+    == examples_of("A: dim=yes cm=yes; B: dim=no")
+}

@@ -1,0 +1,116 @@
+// The group's examples and conjectures. Only this module can change them, so its claims hold
+// whatever the search proposes.
+import ./example { Examples }
+import ./rows { Rows, with_additions, with_corrections }
+import ./statement { Statement }
+
+// A conjecture stands until it has a counterexample, which is the name of a saved example.
+pub data Conjecture { statement: Statement, counterexample: Text? }
+
+pub fn Conjecture.is_standing(self) -> Bool { @counterexample is none }
+
+// Conjectures are never removed or moved, so a position identifies one for good.
+pub type Collection { pub readonly examples: Examples, pub readonly conjectures: List<Conjecture> }
+  claim every conjecture in @conjectures { conjecture.agrees_with(@examples) }
+
+// No example breaks a standing conjecture, and a refuted one names an example that does.
+pub spec fn Conjecture.agrees_with(self, examples: Examples) -> Bool {
+  if @counterexample is some(name) {
+    examples.get(name) is some(example) and @statement.is_broken_by(example)
+  } else {
+    every _, example in examples { not @statement.is_broken_by(example) }
+  }
+}
+
+// A refuted statement can't be standing under another number.
+pub proof fn Collection.refuted_is_not_standing(self) {
+  claim every refuted in @conjectures {
+    every other in @conjectures {
+      if other.statement == refuted.statement and not refuted.is_standing() {
+        not other.is_standing()
+      }
+    }
+  }
+}
+
+pub fn Collection.new() -> Collection { Collection { examples: Map(), conjectures: [] } }
+
+pub fn Collection.add(edit self, rows: Rows) {
+  // Every conjecture is kept, and every refuted one keeps its counterexample.
+  claim @conjectures.size == old @conjectures.size
+  claim every at, was in old @conjectures {
+    @conjectures[at].statement == was.statement
+      and (was.is_standing() or @conjectures[at].counterexample == was.counterexample)
+  }
+
+  claim every name, was in old @examples { @examples.get(name) is some(now) and now.extends(was) }
+
+  examples = with_additions(@examples, rows)
+  prove every was in @conjectures { was.is_standing() or was.agrees_with(examples) } by {
+    if was.counterexample is some(name) {
+      was.statement.stays_broken(@examples[name], examples[name])
+    }
+  }
+
+  self = @with_examples(examples)
+}
+
+pub fn Collection.correct(edit self, rows: Rows) {
+  // A refuted conjecture keeps its counterexample, unless that's one of the corrected examples.
+  claim @conjectures.size == old @conjectures.size
+  claim every at, was in old @conjectures {
+    @conjectures[at].statement == was.statement
+      and if was.counterexample is some(name) {
+        rows.has(name) or @conjectures[at].counterexample == name
+      }
+  }
+
+  self = @with_examples(with_corrections(@examples, rows))
+}
+
+// Makes the statement a standing conjecture. Returns false if it's known already, or is broken.
+pub fn Collection.propose(edit self, statement: Statement) -> Bool {
+  claim result
+    == ((every _, example in @examples { not statement.is_broken_by(example) })
+      and every known in old @conjectures { known.statement != statement })
+  claim identical(@examples, old @examples)
+  claim @conjectures
+    == if result {
+      old @conjectures + [Conjecture { statement, counterexample: none }]
+    } else {
+      old @conjectures
+    }
+
+  if @conjectures.any(known => known.statement == statement) { return false }
+  if find_counterexample(statement, @examples) is not none { return false }
+  @conjectures.push(Conjecture { statement, counterexample: none })
+  true
+}
+
+fn Collection.with_examples(self, take examples: Examples) -> Collection {
+  conjectures = @conjectures.map(conjecture => conjecture.retested(examples))
+  Collection { examples, conjectures }
+}
+
+fn Conjecture.retested(self, examples: Examples) -> Conjecture {
+  claim result.statement == @statement and result.agrees_with(examples)
+  claim if @agrees_with(examples) { result.counterexample == @counterexample }
+
+  if @counterexample is some(name)
+      and examples.get(name) is some(example)
+      and @statement.verdict(example) is :broken {
+    return self
+  }
+
+  Conjecture { statement: @statement, counterexample: find_counterexample(@statement, examples) }
+}
+
+fn find_counterexample(statement: Statement, examples: Examples) -> Text? {
+  claim Conjecture { statement, counterexample: result }.agrees_with(examples)
+
+  for name, example in examples {
+    if statement.verdict(example) is :broken { return name }
+  }
+
+  none
+}

@@ -1,0 +1,54 @@
+import ./helpers { depth_at_least_dim, depth_at_most_dim, rows_of }
+
+// Returns a collection whose one conjecture, depth >= dim, was refuted by B.
+fn refuted_by_b() -> Collection {
+  var collection = Collection.new()
+  collection.add(rows_of("A: depth=2 dim=2"))
+  expect collection.propose(depth_at_least_dim())
+  collection.add(rows_of("Gap: depth=0"))
+  expect collection.conjectures[0].is_standing()
+  collection.add(rows_of("B: depth=1 dim=3"))
+  expect collection.conjectures[0].counterexample == "B"
+  collection
+}
+
+test "a statement is accepted once, and only if it fits" {
+  var collection = Collection.new()
+  collection.add(rows_of("B: depth=1 dim=3"))
+  expect not collection.propose(depth_at_least_dim())
+  expect collection.propose(depth_at_most_dim())
+  expect not collection.propose(depth_at_most_dim())
+}
+
+test "a counterexample is kept when an earlier example becomes one too" {
+  var collection = refuted_by_b()
+  collection.add(rows_of("Gap: dim=9"))
+  collection.correct(rows_of("A: dim=9; B: dim=2"))
+  expect collection.conjectures[0].counterexample == "B"
+}
+
+test "a conjecture returns when its counterexample is corrected or erased" {
+  var collection = refuted_by_b()
+  collection.correct(rows_of(each("B: depth=3", "B: depth=?")))
+  expect collection.conjectures[0].is_standing()
+}
+
+test "it stays refuted if another example breaks it" {
+  var collection = refuted_by_b()
+  collection.add(rows_of("C: depth=0 dim=1"))
+  collection.correct(rows_of("B: depth=3"))
+  expect collection.conjectures[0].counterexample == "C"
+}
+
+test "a correction can refute a conjecture" {
+  var collection = refuted_by_b()
+  expect collection.propose(depth_at_most_dim())
+  collection.correct(rows_of("A: depth=3"))
+  expect collection.conjectures[1].counterexample == "A"
+}
+
+test "rows that are refused change nothing" {
+  var collection = refuted_by_b()
+  expect collection.add(rows_of("C: dim=1; B: depth=3")) fails :conflict(_, _, _, _)
+  expect collection == refuted_by_b()
+}

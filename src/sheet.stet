@@ -1,0 +1,97 @@
+// Examples as CSV: a row of headings, and then a row for each example, with its name first.
+import big { Integer }
+import csv
+import system
+import ./example { Value }
+import ./rows { Row, Rows }
+import ./spelling { normalized }
+
+pub data SheetError { line: Int, problem: Problem }
+
+pub type Problem =
+  | not_csv(csv.ErrorKind)
+  | no_headings
+  | no_heading(position: Int)
+  | no_name
+  | unprintable_name
+  | repeated_name(Text)
+  | not_a_value(column: Text)
+
+pub SheetError is Shown {
+  fn text(self) -> Text {
+    reason: Text = match @problem {
+      :not_csv(kind) => "{kind.message()}"
+      :no_headings => "expected headings, such as name,dim,depth"
+      :no_heading(position) => "column {position} has a value, but no heading"
+      :no_name => "the first cell has to be the example's name"
+      :unprintable_name => "a name has a line break or another control character"
+      :repeated_name(name) => "there's already a row for {name}"
+      :not_a_value(column) => "{column} has to be a whole number, yes, no, ? or blank"
+    }
+
+    "line {@line}: {reason}"
+  }
+}
+
+pub fn parse(text: Str) -> Rows {
+  parse_rows(text) catch csv.ParseError(e) {
+    fail SheetError { line: e.line, problem: :not_csv(e.kind) }
+  }
+}
+
+fn parse_rows(text: Str) -> Rows {
+  var reader = csv.named_reader(text, separator_of(text))
+  reader.rename_columns(heading => normalized(heading))
+  var rows = Rows()
+  {
+    if reader.names.size < 2 { fail Problem.no_headings }
+    for heading in reader.names { check_printable(heading) }
+    while reader.next() {
+      add_row(edit rows, reader.names, reader.row.map(cell => normalized(cell)))
+    }
+  } catch Problem(problem) {
+    fail SheetError { line: reader.line, problem }
+  }
+
+  rows
+}
+
+// Whatever ends the first heading is the separator. Counting would be misled by K(2,3) or |G|.
+fn separator_of(text: Str) -> csv.Separator {
+  for byte in text.bytes {
+    if byte is ',' | ';' | '\t' { return byte }
+  }
+
+  ','
+}
+
+fn add_row(edit rows: Rows, headings: [Text], cells: [Text]) {
+  if cells.all(cell => cell.is_empty()) { return }
+  name = cells[0]
+  if name.is_empty() { fail Problem.no_name }
+  check_printable(name)
+  if rows.has(name) { fail Problem.repeated_name(name) }
+
+  var row = Row()
+  for at in 1..cells.size {
+    if cells[at].is_empty() { continue }
+    if headings[at].is_empty() { fail Problem.no_heading(at + 1) }
+    row[headings[at]] = parse_cell(headings[at], cells[at])
+  }
+
+  rows[name] = row
+}
+
+fn check_printable(name: Str) {
+  if name.chars.any(character => character.is_unsafe_to_print()) { fail Problem.unprintable_name }
+}
+
+fn parse_cell(column: Str, cell: Str) -> Value? {
+  match cell.lower_ascii() {
+    "?" | "؟" => none
+    "yes" | "true" | "بله" | "بلی" | "آری" => :label(true)
+    "no" | "false" | "خیر" | "نه" => :label(false)
+    else =>
+      :number(Integer.parse_decimal(cell, system.no_limit) else fail Problem.not_a_value(column))
+  }
+}

@@ -1,0 +1,48 @@
+import ./helpers { rows_of }
+
+fn refusal(text: Str) -> Text {
+  _ = parse(text) catch e { return "{e}" }
+  "accepted"
+}
+
+test "cells are numbers, labels, unknown or blank" {
+  expect parse("name,dim,cm\nA, -3 ,Yes\n,,\nB,,FALSE\nC,?,\n")
+    == rows_of("A: dim=-3 cm=yes; B: cm=no; C: dim=?")
+}
+
+test "a spreadsheet's separators, byte-order mark and spare column are accepted" {
+  text = "\u{feff}name|dim|\r\nK(2,3)|3|\r\n".replace("|", each(";", "\t"))
+  expect parse(text) == rows_of("K(2,3): dim=3")
+  expect parse("name,|G|\nS3,6") == rows_of("S3: |G|=6")
+}
+
+test "Persian digits and answers are understood" {
+  expect parse("نام,بعد,كامل\nمثال ۱,\u{200e}−۱۲,بله\nB,؟,خير\n")
+    == rows_of("مثال 1: بعد=-12 کامل=yes; B: بعد=? کامل=no")
+}
+
+test "a number may have any length" {
+  digits = "7".repeat(6000)
+  expect parse("name,order\nM,{digits}")["M"]["order"]?.text() == digits
+}
+
+test "a number that may have been rounded is refused" {
+  expect refusal("name,dim\nA,{each("1.5", "2.0", "1E+20", "inf", "-")}")
+    == "line 2: dim has to be a whole number, yes, no, ? or blank"
+}
+
+test "a mistake is reported with its line" {
+  expect refusal("") == "line 1: expected headings, such as name,dim,depth"
+  expect refusal("name,dim\n,1") == "line 2: the first cell has to be the example's name"
+  expect refusal("name,dim\nA1,1\nA۱,1") == "line 3: there's already a row for A1"
+  expect refusal("name,dim,\nA,1,2") == "line 2: column 3 has a value, but no heading"
+  expect parse("name,dim\nA\u{1b},1") fails SheetError { line: 2, problem: :unprintable_name }
+  expect parse("name,dim, dim") fails SheetError { line: 1, problem: :not_csv(:duplicate_column) }
+  expect parse("name,dim\nA") fails SheetError { line: 2, problem: :not_csv(:wrong_cell_count) }
+}
+
+test "damaged text is read or refused, without a panic" (position: u8, inserted: Text) {
+  var text = "name,dim,cm\n\"A, B\",-3,yes\nC,?,\n"
+  text.insert(Int(position) % text.size, inserted)
+  _ = refusal(text)
+}

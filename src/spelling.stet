@@ -1,0 +1,32 @@
+// Text as it's typed on Persian, Arabic and English keyboards.
+import unicode
+
+// Returns one spelling for texts that differ only by the keyboard that typed them. Case is kept,
+// since delta and Delta are different properties.
+pub fn normalized(text: Str) -> Text {
+  var plain = ""
+  for character in unicode.nfc(text).chars {
+    if not is_direction_mark(character) { plain.push_char(standard_form(character)) }
+  }
+
+  unicode.trim(plain)
+}
+
+fn standard_form(character: Char) -> Char {
+  if unicode.digit_value(character) is some(digit) { return Char('0' + u8(digit)) }
+  match character {
+    '\u{64a}' | '\u{649}' => '\u{6cc}'  // Arabic yeh becomes Persian yeh.
+    '\u{643}' => '\u{6a9}'              // Arabic kaf becomes Persian kaf.
+    '\u{2212}' => '-'
+    else => character
+  }
+}
+
+fn is_direction_mark(character: Char) -> Bool {
+  character is '\u{61c}' | '\u{200e}' | '\u{200f}' | '\u{202a}'..='\u{202e}'
+    | '\u{2066}'..='\u{2069}'
+}
+
+expect normalized(" \u{200f}۱۲٣\u{a0}") == "123"
+expect normalized("يك") == "یک"
+expect normalized("Delta") == "Delta"

@@ -35,6 +35,20 @@ pub proof fn Collection.refuted_is_not_standing(self) {
 
 pub fn Collection.new() -> Collection { Collection { examples: Map(), conjectures: [] } }
 
+// Rebuilds a collection that was saved. Returns none if its conjectures and examples disagree.
+pub fn Collection.restore(
+  take examples: Examples,
+  take conjectures: List<Conjecture>,
+) -> Collection? {
+  claim (result is not none) == every saved in old conjectures { saved.agrees_with(old examples) }
+
+  for saved in conjectures {
+    if saved.retested(examples).counterexample != saved.counterexample { return none }
+  }
+
+  Collection { examples, conjectures }
+}
+
 pub fn Collection.add(edit self, rows: Rows) {
   // Every conjecture is kept, and every refuted one keeps its counterexample.
   claim @conjectures.size == old @conjectures.size

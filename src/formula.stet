@@ -1,5 +1,6 @@
 // Formulas in an example's properties, worked out with integers of any size.
 import big { Integer }
+import bytes { Bytes }
 import ./example { Example }
 
 pub type Formula =
@@ -93,6 +94,8 @@ pub proof fn Formula.keeps_value(self, earlier: Example, later: Example) {
   require later.extends(earlier)
   claim if @exact(earlier) is not none { @exact(later) == @exact(earlier) }
 }
+
+pub Formula is Bytes
 
 pub Formula is Shown {
   fn text(self) -> Text {

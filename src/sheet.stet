@@ -2,7 +2,7 @@
 import big { Integer }
 import csv
 import system
-import ./example { Value }
+import ./example { Examples, Value, labels_of, properties_of }
 import ./rows { Row, Rows }
 import ./spelling { normalized }
 
@@ -94,4 +94,19 @@ fn parse_cell(column: Str, cell: Str) -> Value? {
     else =>
       :number(Integer.parse_decimal(cell, system.no_limit) else fail Problem.not_a_value(column))
   }
+}
+
+// Writes the examples in a form that `parse` reads back.
+pub fn write(examples: Examples) -> Text {
+  columns = properties_of(examples) + labels_of(examples)
+  var writer = csv.Writer.for_programs(',', line_ending: :lf)
+  first_heading: List<Text> = [if columns.has("name") { "" } else { "name" }]
+  writer.write_row(first_heading + columns)
+  for name, example in examples {
+    var cells: List<Text> = [name]
+    for column in columns { cells.push(example.values.get(column)?.text() else "") }
+    writer.write_row(cells)
+  }
+
+  writer.take_text()
 }

@@ -1,4 +1,4 @@
-import ./helpers { rows_of }
+import ./helpers { examples_of, rows_of }
 
 fn refusal(text: Str) -> Text {
   _ = parse(text) catch e { return "{e}" }
@@ -45,4 +45,9 @@ test "damaged text is read or refused, without a panic" (position: u8, inserted:
   var text = "name,dim,cm\n\"A, B\",-3,yes\nC,?,\n"
   text.insert(Int(position) % text.size, inserted)
   _ = refusal(text)
+}
+
+test "written examples read back" {
+  examples = each("K(2,3): dim=-3 cm=yes; B: cm=no; C:", "A: name=1")
+  expect parse(write(examples_of(examples))) == rows_of(examples)
 }

@@ -1,5 +1,6 @@
 // An inequality such as "depth >= dim if cm", and what one example says about it.
 import big { Integer }
+import bytes { Bytes }
 import ./example { Example }
 import ./formula { Formula }
 
@@ -89,11 +90,15 @@ pub proof fn Statement.stays_broken(self, earlier: Example, later: Example) {
   @bound.keeps_value(earlier, later)
 }
 
+pub Condition is Bytes
+
 pub Condition is Shown {
   fn text(self) -> Text {
     if @answer { @label } else { "not {@label}" }
   }
 }
+
+pub Statement is Bytes
 
 pub Statement is Shown {
   fn text(self) -> Text {

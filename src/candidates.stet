@@ -1,0 +1,118 @@
+// Lists the short formulas that the search tries.
+import ./formula { Binary, Formula, Unary }
+
+// A formula's length counts its properties, constants and operations, so a + b - 1 is this long.
+pub const max_length = 5
+
+// `by_length[n]` has the formulas of length n. The list is complete unless the budget ran out.
+pub data Candidates { by_length: List<List<Formula>>, count: Int, is_complete: Bool }
+
+data BudgetSpent {}
+
+// Returns at most `budget` formulas in these properties, shortest first.
+pub fn list(properties: [Text], budget: Size) -> Candidates {
+  var by_length: List<List<Formula>> = [[]], count = 0, is_complete = true
+  for length in 1..=max_length {
+    var formulas = List<Formula>()
+    each_of_length(length, properties, by_length, formula => {
+      if count == budget { fail BudgetSpent {} }
+      formulas.push(formula)
+      count += 1
+    }) catch BudgetSpent(_) {
+      is_complete = false
+    }
+
+    by_length.push(formulas)
+  }
+
+  Candidates { by_length, count, is_complete }
+}
+
+fn each_of_length<E>(
+  length: Int,
+  properties: [Text],
+  shorter: [List<Formula>],
+  offer: fn(Formula) fails E,
+) {
+  if length == 1 {
+    for name in properties { offer(:property(name)) }
+    for n in 0..=2 { offer(:constant(n)) }
+    return
+  }
+
+  for operand in shorter[length - 1] {
+    for operation in Unary.all {
+      if can_apply(operation, operand) { offer(:unary(operation, operand)) }
+    }
+  }
+
+  // Sums and differences come first, so that they're the last to be cut by the budget.
+  for operation in Binary.all {
+    for left_length in 1..length - 1 {
+      for left in shorter[left_length] {
+        for right in shorter[length - 1 - left_length] {
+          if can_join(operation, left, right) { offer(:binary(operation, left, right)) }
+        }
+      }
+    }
+  }
+}
+
+fn can_apply(operation: Unary, operand: Formula) -> Bool {
+  match operand {
+    :property(_) => true
+    :constant(_) => false
+    :unary(inner, _) => inner is :square and operation is not :square
+    :binary(_, _, _) => not is_extremum(operand)
+  }
+}
+
+// Accepts one order of the operands of a sum or a product, so that b + a doesn't use up budget.
+fn can_join(operation: Binary, left: Formula, right: Formula) -> Bool {
+  if is_extremum(left) or is_extremum(right) or share_a_property(left, right) { return false }
+  if left is :constant(n) {
+    return operation is :times and n == 2 and right is not :constant(_) and not is_doubled(right)
+  }
+
+  match operation {
+    :plus | :minus => right is not :constant(0) | :binary(:plus | :minus, _, _)
+      and last_term_rank(left) < term_rank(operation, right)
+    :times => right is not :constant(_) | :binary(:times, _, _)
+      and not is_doubled(left)
+      and last_factor(left) < right.text()
+    :least | :greatest => right is :constant(_) or left.text() < right.text()
+  }
+}
+
+// A min or a max is only ever outermost, where the search can tell which side it may bound.
+fn is_extremum(formula: Formula) -> Bool { formula is :binary(:least | :greatest, _, _) }
+
+fn is_doubled(formula: Formula) -> Bool { formula is :binary(:times, :constant(_), _) }
+
+// No property is used twice. Otherwise a refuted `a <= b` could come back as `a <= b + c - c`,
+// where c is missing from its counterexample.
+fn share_a_property(formula: Formula, other: Formula) -> Bool {
+  match formula {
+    :property(name) => other.mentions(name)
+    :constant(_) => false
+    :unary(_, operand) => share_a_property(operand, other)
+    :binary(_, left, right) => share_a_property(left, other) or share_a_property(right, other)
+  }
+}
+
+// A sum lists what it adds, then what it subtracts, and then at most one constant.
+fn term_rank(operation: Binary, term: Formula) -> (Int, Text) {
+  if term is :constant(_) { return (2, "") }
+  (if operation is :plus { 0 } else { 1 }, term.text())
+}
+
+fn last_term_rank(sum: Formula) -> (Int, Text) {
+  match sum {
+    :binary(operation, _, term) if operation is :plus | :minus => term_rank(operation, term)
+    else => term_rank(:plus, sum)
+  }
+}
+
+fn last_factor(product: Formula) -> Text {
+  if product is :binary(:times, _, factor) { factor.text() } else { product.text() }
+}

@@ -9,6 +9,10 @@ pub table Direction | symbol: Str {
   at_least          | ">="
 }
 
+pub fn Direction.opposite(self) -> Direction {
+  if self is :at_most { :at_least } else { :at_most }
+}
+
 pub data Condition { label: Text, answer: Bool }
 
 pub data Statement {

@@ -74,6 +74,19 @@ pub fn Statement.verdict(self, example: Example) -> Verdict {
   }
 }
 
+// Conditions are kept in order of label, so that a statement has just one spelling.
+pub fn Statement.with_condition(self, condition: Condition) -> Statement {
+  Statement { ..self, conditions: (@conditions + [condition]).sorted_by(each => each.label[..]) }
+}
+
+// True if this is the other's inequality, with all of its conditions and perhaps more.
+pub fn Statement.is_case_of(self, other: Statement) -> Bool {
+  @target == other.target
+    and @direction == other.direction
+    and @bound == other.bound
+    and other.conditions.all(condition => @conditions.has(condition))
+}
+
 pub fn Statement.mentions(self, column: Str) -> Bool {
   @target == column
     or @bound.mentions(column)

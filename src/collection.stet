@@ -101,6 +101,20 @@ pub fn Collection.propose(edit self, statement: Statement) -> Bool {
   true
 }
 
+pub spec fn Collection.only_adds_conjectures_to(self, earlier: Collection) -> Bool {
+  identical(@examples, earlier.examples)
+    and @conjectures.size >= earlier.conjectures.size
+    and every at, was in earlier.conjectures { @conjectures[at] == was }
+}
+
+pub fn Collection.standing(self) -> List<Statement> {
+  @conjectures.filter(one => one.is_standing()).map(one => one.statement)
+}
+
+pub fn Collection.refuted(self) -> List<Statement> {
+  @conjectures.filter(one => not one.is_standing()).map(one => one.statement)
+}
+
 fn Collection.with_examples(self, take examples: Examples) -> Collection {
   conjectures = @conjectures.map(conjecture => conjecture.retested(examples))
   Collection { examples, conjectures }

@@ -46,9 +46,12 @@ pub fn Frontier.is_improved_by(self, statement: Statement) -> Bool {
   false
 }
 
-// True if, wherever this applies, something that's been recorded bounds its target more sharply.
+// True if, wherever this applies, each property that it bounds has a sharper bound on record.
 pub fn Frontier.beats_everywhere(self, statement: Statement) -> Bool {
-  side = Side { property: statement.target, direction: statement.direction }
+  sides_of(statement).all(side => @beats_on(side, statement))
+}
+
+fn Frontier.beats_on(self, side: Side, statement: Statement) -> Bool {
   for at, best in @bounds(side) {
     slack = statement.slack(@examples.value_at(at)) else continue
     bound = @implied_bound(side, at, slack)

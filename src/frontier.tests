@@ -36,3 +36,11 @@ test "a rearranged inequality is nothing new" {
   expect forms.all(form => not frontier.is_improved_by(form))
   expect forms.all(form => not frontier.beats_everywhere(form))
 }
+
+test "a bound isn't beaten while it's the sharpest for one of its properties" {
+  examples = examples_of("A: depth=2 dim=3")
+  var frontier = Frontier.new(examples)
+  frontier.record(depth_at_most_dim())
+  frontier.record(depth_at_most(:constant(2)))
+  expect not frontier.beats_everywhere(depth_at_most_dim())
+}

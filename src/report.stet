@@ -1,0 +1,104 @@
+// Describes conjectures, with their evidence.
+import ./collection { Collection }
+import ./example { Examples }
+import ./statement { Statement }
+
+// A list names this many of a conjecture's equality cases, and counts the rest.
+const names_in_a_list = 5
+
+// The conjecture at position 0 is called C1.
+pub fn id_of(at: Int) -> Text { "C{at + 1}" }
+
+pub fn position_of(id: Str, collection: Collection) -> Int? {
+  number = try id.upper_ascii().trim_prefix("C").parse_digits(10)
+  if 1 <= number <= collection.conjectures.size { number - 1 } else { none }
+}
+
+pub fn standing(collection: Collection) -> Text {
+  positions = positions_where(collection, at => collection.conjectures[at].is_standing())
+  if positions.is_empty() { return "No conjecture is standing.\n" }
+  entries(collection, most_equalities_first(collection, positions))
+}
+
+pub fn refuted(collection: Collection) -> Text {
+  positions = positions_where(collection, at => not collection.conjectures[at].is_standing())
+  if positions.is_empty() { return "No conjecture is refuted.\n" }
+  entries(collection, positions)
+}
+
+// Describes one conjecture, and names all of its equality cases.
+pub fn in_full(collection: Collection, at: Int) -> Text {
+  entry(collection, at, collection.examples.size)
+}
+
+pub fn positions_where(collection: Collection, is_wanted: fn(Int) -> Bool) -> List<Int> {
+  List.filled_by(collection.conjectures.size, at => at).filter(at => is_wanted(at))
+}
+
+pub fn most_equalities_first(collection: Collection, positions: [Int]) -> List<Int> {
+  ranked = positions.map(at => {
+    (-equality_cases(collection.conjectures[at].statement, collection.examples).size, at)
+  })
+
+  ranked.sorted().map(((_, at)) => at)
+}
+
+pub fn entries(collection: Collection, positions: [Int]) -> Text {
+  positions.map(at => entry(collection, at, names_in_a_list)).join("")
+}
+
+fn entry(collection: Collection, at: Int, max_names: Size) -> Text {
+  conjecture = collection.conjectures[at]
+  statement = conjecture.statement
+  if conjecture.counterexample is some(name) {
+    return with_remark(collection, at, refutation(statement, name, collection.examples))
+  }
+
+  fits = collection.examples.count((_, example) => statement.verdict(example) is :strict | :equal)
+  equal = equality_cases(statement, collection.examples)
+  var remark = if rescued_by(statement, collection) is some(was) {
+    "rescues {id_of(was)}; "
+  } else {
+    ""
+  }
+
+  remark += "fits {fits.with_noun("example", "examples")}; "
+  remark += if equal.is_empty() {
+    "never equal"
+  } else {
+    "equal in {equal.size}: {names(equal, max_names)}"
+  }
+
+  with_remark(collection, at, remark)
+}
+
+pub fn with_remark(collection: Collection, at: Int, remark: Str) -> Text {
+  "{id_of(at).pad_end(5)} {collection.conjectures[at].statement}\n        {remark}\n"
+}
+
+fn refutation(statement: Statement, name: Str, examples: Examples) -> Text {
+  example = examples[name]
+  bound = statement.bound.evaluate(example) else panic("a counterexample has the values")
+  value = example.values[statement.target]
+  "refuted by {name}, where {statement.target} is {value} and the bound is {bound}"
+}
+
+// Returns the latest refuted conjecture that the statement is a special case of.
+fn rescued_by(statement: Statement, collection: Collection) -> Int? {
+  collection.conjectures.find_last_where(
+    one => not one.is_standing() and statement.is_case_of(one.statement)
+  )
+}
+
+pub fn equality_cases(statement: Statement, examples: Examples) -> List<Text> {
+  examples.filter_map((name, example) => if statement.verdict(example) is :equal {
+    name
+  } else {
+    none
+  })
+}
+
+pub fn names(all: [Text], max_names: Size = names_in_a_list) -> Text {
+  listed = all.first_items(max_names).join(", ")
+  if all.size > max_names { "{listed} and {all.size - max_names} more" } else { listed }
+}

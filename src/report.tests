@@ -1,0 +1,40 @@
+import ./helpers { depth_at_least_dim, depth_at_most_dim, rows_of }
+import ./statement { Condition }
+
+fn sample() -> Collection {
+  var collection = Collection.new()
+  for name in "A B C D E F".words() { collection.add(rows_of("{name}: depth=2 dim=2 cm=yes")) }
+  expect collection.propose(Statement { ..depth_at_most_dim(), bound: :constant(9) })
+  expect collection.propose(depth_at_least_dim())
+  collection.add(rows_of("G: depth=1 dim=3 cm=no; H: dim=3"))
+  expect collection.propose(depth_at_least_dim()
+    .with_condition(Condition { label: "cm", answer: true }))
+  collection
+}
+
+test "standing conjectures are listed with their evidence, the tightest first" {
+  expect standing(sample()) == """
+    C3    depth >= dim if cm
+            rescues C2; fits 6 examples; equal in 6: A, B, C, D, E and 1 more
+    C1    depth <= 9
+            fits 7 examples; never equal
+
+    """
+}
+
+test "a refuted conjecture is listed with its counterexample" {
+  expect refuted(sample()) == """
+    C2    depth >= dim
+            refuted by G, where depth is 1 and the bound is 3
+
+    """
+}
+
+test "one conjecture is shown with all of its equality cases" {
+  expect in_full(sample(), 2).ends_with("equal in 6: A, B, C, D, E, F\n")
+}
+
+test "an id names a conjecture that exists" {
+  expect position_of(each("C3", "c3", "3"), sample()) == 2
+  expect position_of(each("C0", "C4", "C", "-1", "99999999999999999999999"), sample()) is none
+}

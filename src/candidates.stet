@@ -42,7 +42,7 @@ fn each_of_length<E>(
 
   for operand in shorter[length - 1] {
     for operation in Unary.all {
-      if can_apply(operation, operand) { offer(:unary(operation, operand)) }
+      if can_apply(operation, operand) { offer(:unary(operation, copy operand)) }
     }
   }
 
@@ -51,7 +51,7 @@ fn each_of_length<E>(
     for left_length in 1..length - 1 {
       for left in shorter[left_length] {
         for right in shorter[length - 1 - left_length] {
-          if can_join(operation, left, right) { offer(:binary(operation, left, right)) }
+          if can_join(operation, left, right) { offer(:binary(operation, copy left, right)) }
         }
       }
     }

@@ -33,9 +33,12 @@ pub fn Frontier.record(edit self, statement: Statement) {
   }
 }
 
-// True if, on some example, this bounds its target more sharply than all that's been recorded.
+// True if, on some example, this bounds a property more sharply than all that's been recorded.
 pub fn Frontier.is_improved_by(self, statement: Statement) -> Bool {
-  side = Side { property: statement.target, direction: statement.direction }
+  sides_of(statement).any(side => @is_improved_on(side, statement))
+}
+
+fn Frontier.is_improved_on(self, side: Side, statement: Statement) -> Bool {
   sharpest = @sharpest.get(side)
     else return @examples.any((_, example) => statement.slack(example) is not none)
   for at, best in sharpest {

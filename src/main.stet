@@ -3,6 +3,9 @@ import cli
 import io
 import system
 import ./collection { Collection }
+import ./news
+import ./report
+import ./round
 import ./rows { MergeError, Rows }
 import ./sheet
 import ./store
@@ -17,21 +20,42 @@ data Options {
 }
 
 type Command =
-  | add(file: cli.FileOrDash)      // add the rows and labels in a CSV file
-  | correct(file: cli.FileOrDash)  // replace saved values with a CSV file's, where ? erases one
-  | export                         // print the saved examples as CSV
+  | add(file: cli.FileOrDash, Search)      // add a CSV file's rows and labels, and search
+  | correct(file: cli.FileOrDash, Search)  // replace saved values (? erases one), and search
+  | search(Search)                         // search without new rows
+  | list                                   // list the standing conjectures
+  | refuted                                // list the refuted ones, with their counterexamples
+  | show(id: Text)                         // show one, such as C7, with all its equality cases
+  | export                                 // print the saved examples as CSV
+
+data Search {
+  budget: Size = 20_000,  // try at most this many formulas
+}
 
 Options is cli.Cli { collection as "-c --collection FILE", command as "COMMAND" }
 
+data NoSuchConjecture { id: Text }
+
 fn run(path: Path, command: Command) -> Text {
   match command {
-    :add(file) => {
+    :add(file, search) => {
       rows = read_rows(file)
-      revise(path, (edit collection) => collection.add(rows))
+      revise(path, search, (edit collection) => collection.add(rows))
     }
-    :correct(file) => {
+    :correct(file, search) => {
       rows = read_rows(file)
-      revise(path, (edit collection) => collection.correct(rows))
+      revise(path, search, (edit collection) => collection.correct(rows))
+    }
+    :search(search) => {
+      if not io.exists(path) { fail io.error(path, :missing) }
+      revise(path, search, (edit _collection) => {})
+    }
+    :list => report.standing(store.load(path))
+    :refuted => report.refuted(store.load(path))
+    :show(id) => {
+      collection = store.load(path)
+      at = report.position_of(id, collection) else fail NoSuchConjecture { id }
+      report.in_full(collection, at)
     }
     :export => sheet.write(store.load(path).examples)
   }
@@ -44,9 +68,17 @@ fn read_rows(file: cli.FileOrDash) -> Rows {
   sheet.parse(contents.utf8() else fail NotUtf8 {})
 }
 
-fn revise(path: Path, change: readonly fn(edit Collection) fails MergeError) -> Text {
-  revision = store.update(path, change)
-  "Saved {revision.after.examples.size.with_noun("example", "examples")}.\n"
+fn revise(
+  path: Path,
+  search: Search,
+  change: readonly fn(edit Collection) fails MergeError,
+) -> Text {
+  store.update(path, (edit collection) => {
+    before = collection
+    change(edit collection)
+    effort = round.conjecture(edit collection, before, search.budget)
+    news.describe(before, collection, effort)
+  })
 }
 
 fn explain(error: MergeError) -> Text {
@@ -71,6 +103,7 @@ fn main() -> u8 {
       NotUtf8(_) => report_error(1, "the rows aren't UTF-8. Save them as \"CSV UTF-8\"")
       sheet.SheetError(error) => report_error(1, error.text())
       MergeError(error) => report_error(1, explain(error))
+      NoSuchConjecture(error) => report_error(1, "there's no conjecture {error.id}")
       store.Damaged(_) => report_error(2, "{path} is damaged, or isn't a collection")
       io.Error(error) => report_error(2, "{error}")
     }

@@ -7,11 +7,12 @@ const first = "name,depth,dim,cm\nplane,2,2,yes\nspace,3,3,yes\n"
 const second = "name,depth,dim,cm\ntwo planes,1,2,no\n"
 const mended = "name,depth\ntwo planes,2\n"
 
-// Runs a test's commands on a machine where first.csv has been added.
+// Runs a test's commands on a machine where first.csv has been added. Its budget allows just the
+// formulas depth and dim, so C1 is dim <= depth and C2 is depth <= dim.
 fn with_collection(scene: fn()) {
   files = [("first.csv", first), ("second.csv", second), ("mended.csv", mended)]
   scenarios.run(main, autostart: false, files: files.map(x => (x.0, x.1.bytes)), () => {
-    expect run_command("add first.csv").exit_code == 0
+    expect run_command("add first.csv --budget 2").exit_code == 0
     scene()
   })
 }
@@ -25,6 +26,75 @@ test "examples are remembered from run to run" with scenarios {
     expect run_command("add -", input: second).exit_code == 0
     expect run_command("correct mended.csv").exit_code == 0
     expect run_command("export") == CommandResult { stdout: first + "two planes,2,2,no\n" }
+  })
+}
+
+test "a conjecture is refuted, rescued, and stands again after a correction" with scenarios {
+  with_collection(() => {
+    expect run_command("add second.csv --budget 2").stdout == """
+      3 examples saved, 1 new.
+
+      Refuted
+      C1    dim <= depth
+              refuted by two planes, where dim is 2 and the bound is 1
+
+      New conjectures
+      C3    dim <= depth if cm
+              rescues C1; fits 2 examples; equal in 2: plane, space
+
+      Tried 2 formulas, and then the budget ran out.
+      2 standing, 1 refuted.
+
+      """
+    expect run_command("correct mended.csv --budget 2").stdout == """
+      3 examples saved, 0 new.
+
+      Corrected
+      two planes: depth was 1, and is now 2
+
+      Standing again
+      C1    dim <= depth
+              fits 3 examples; equal in 3: plane, space, two planes
+
+      New equality cases
+      C2    depth <= dim
+              now also equal in two planes
+
+      Tried 2 formulas, and then the budget ran out.
+      3 standing, 0 refuted.
+
+      """
+  })
+}
+
+test "neither a search nor a correction brings back what's still broken" with scenarios {
+  with_collection(() => {
+    expect run_command("add -", input: second + "fat line,0,1,no\n").exit_code == 0
+    expect run_command("search").stdout.contains("which is all of the short ones")
+    expect run_command("refuted").stdout.contains("refuted by two planes")
+    printed = run_command("correct -", input: "name,depth\ntwo planes,?\n").stdout
+    expect printed.contains("depth was 1, and is now missing")
+    expect printed.contains("Still refuted, by another example\nC1 ")
+    expect run_command("show C1").stdout.contains("refuted by fat line")
+    standing = run_command("list").stdout
+    expect standing.contains("depth <= dim\n")
+    expect not standing.contains("dim <= depth\n") and not standing.contains("depth >= dim\n")
+  })
+}
+
+test "a label that arrives later rescues an old conjecture" with scenarios {
+  with_collection(() => {
+    expect not run_command("add -", input: "name,depth,dim\nX,1,2\n").stdout.contains("rescues")
+    printed = run_command("add -", input: "name,smooth\nplane,yes\nspace,yes\nX,no\n").stdout
+    expect printed.contains("New labels: smooth\n")
+    expect printed.contains("dim <= depth if smooth\n        rescues C1;")
+  })
+}
+
+test "what doesn't exist can't be shown or searched" with scenarios {
+  with_collection(() => {
+    expect run_command("show C3") == refusal(1, "there's no conjecture C3")
+    expect run_command("-c typo search") == refusal(2, "\"typo\": no such file or folder")
   })
 }
 
@@ -66,6 +136,7 @@ table Concurrent  | arguments: Str {
   add             | "add second.csv"
   add_conflicting | "add mended.csv"
   correct         | "correct mended.csv"
+  search          | "search"
   export          | "export"
 }
 

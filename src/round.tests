@@ -58,6 +58,21 @@ fn model_breaks(statement: Statement, facts: Facts) -> Bool {
   model_slack(statement, facts) is some(slack) and slack < 0
 }
 
+// Returns 1 if the statement bounds the property from above, -1 if from below, and otherwise 0.
+fn model_sign(statement: Statement, property: Str) -> Int {
+  sign = Int(statement.target == property) - model_coefficient(statement.bound, property)
+  if statement.direction is :at_most { sign } else { -sign }
+}
+
+fn model_coefficient(formula: Formula, property: Str) -> Int {
+  match formula {
+    :property(name) => Int(name == property)
+    :binary(:plus, a, b) => model_coefficient(a, property) + model_coefficient(b, property)
+    :binary(:minus, a, b) => model_coefficient(a, property) - model_coefficient(b, property)
+    else => 0
+  }
+}
+
 fn model_is_sharper(statement: Statement, rivals: [Statement], model: Map<Text, Facts>) -> Bool {
   model.any((_, facts) => {
     slack = model_slack(statement, facts) else return false
@@ -121,11 +136,13 @@ test "every run keeps the rules, as a plain model judges them" (steps: Steps, bu
 
     for at in first_found..collection.conjectures.size {
       found = collection.conjectures[at].statement
-      rivals = collection.conjectures[..at]
-        .filter(one => one.is_standing())
-        .map(one => one.statement)
-        .filter(rival => rival.target == found.target and rival.direction == found.direction)
-      expect model_is_sharper(found, rivals, model)
+      earlier =
+        collection.conjectures[..at].filter(one => one.is_standing()).map(one => one.statement)
+      expect ["a", "b", "c"].any(property => {
+        sign = model_sign(found, property)
+        rivals = earlier.filter(rival => model_sign(rival, property) == sign)
+        sign != 0 and model_is_sharper(found, rivals, model)
+      })
     }
 
     expect_nothing_missed(collection, model, budget)
@@ -140,9 +157,10 @@ fn expect_nothing_missed(collection: Collection, model: Map<Text, Facts>, budget
   properties = properties_of(collection.examples)
   formulas = candidates.list(properties, budget).by_length.join([])
   for target in properties {
-    rivals = collection.standing().filter(rival => rival.mentions(target))
-    for bound in formulas {
-      for direction in Direction.all {
+    for direction in Direction.all {
+      sign = if direction is :at_most { 1 } else { -1 }
+      rivals = collection.standing().filter(rival => model_sign(rival, target) == sign)
+      for bound in formulas {
         if bound.mentions(target) { continue }
         if direction is :at_most and bound is :binary(:least, _, _) { continue }
         if direction is :at_least and bound is :binary(:greatest, _, _) { continue }

@@ -12,19 +12,17 @@ pub data Damaged {}
 
 pub fn load(path: Path) -> Collection { decode(io.read(path)) }
 
-pub data Revision { before: Collection, after: Collection }
-
-// Changes the saved collection, or starts one, while other runs wait. A failure saves nothing.
-pub fn update<E>(path: Path, change: readonly fn(edit Collection) fails E) -> Revision {
-  var before = Collection.new(), after = Collection.new()
+// Changes the saved collection, or starts one, while other runs wait. Returns the change's report
+// once it's saved. A change that fails saves nothing.
+pub fn update<E>(path: Path, change: readonly fn(edit Collection) -> Text fails E) -> Text {
+  var report = ""
   io.update(path, contents => {
-    before = if contents is some(saved) { decode(saved) } else { Collection.new() }
-    after = before
-    change(edit after)
-    encode(Saved { examples: after.examples, conjectures: after.conjectures })
+    var collection = if contents is some(saved) { decode(saved) } else { Collection.new() }
+    report = change(edit collection)
+    encode(Saved { examples: collection.examples, conjectures: collection.conjectures })
   })
 
-  Revision { before, after }
+  report
 }
 
 fn encode(saved: Saved) -> List<u8> {

@@ -1,0 +1,95 @@
+// The report of one run: what differs between the collection that it found and the one it saved.
+import ./collection { Collection }
+import ./example { Examples, labels_of, properties_of }
+import ./report { entries, equality_cases, names, positions_where }
+import ./round { Effort }
+
+// What a run did to a conjecture.
+type Fate = proposed | upheld | refuted | still_refuted | refuted_by_another | reinstated
+
+pub fn describe(before: Collection, after: Collection, effort: Effort) -> Text {
+  proposed = report.most_equalities_first(after, with_fate(:proposed, before, after))
+  sections: List<(Str, Text)> = [
+    ("Corrected", corrections(before.examples, after.examples)),
+    ("Refuted", entries(after, with_fate(:refuted, before, after))),
+    (
+      "Still refuted, by another example",
+      entries(after, with_fate(:refuted_by_another, before, after)),
+    ),
+    ("Standing again", entries(after, with_fate(:reinstated, before, after))),
+    ("New conjectures", entries(after, proposed)),
+    ("New equality cases", new_equalities(before, after)),
+  ]
+
+  var text = arrivals(before.examples, after.examples)
+  for (heading, body) in sections {
+    if not body.is_empty() { text += "\n{heading}\n{body}" }
+  }
+
+  text + "\n" + totals(after, effort)
+}
+
+fn with_fate(fate: Fate, before: Collection, after: Collection) -> List<Int> {
+  positions_where(after, at => fate_of(at, before, after) == fate)
+}
+
+fn fate_of(at: Int, before: Collection, after: Collection) -> Fate {
+  was = before.conjectures.get(at) else return :proposed
+  match (was.counterexample, after.conjectures[at].counterexample) {
+    (none, none) => :upheld
+    (none, some(_)) => :refuted
+    (some(_), none) => :reinstated
+    (some(earlier), some(now)) => if earlier == now { :still_refuted } else { :refuted_by_another }
+  }
+}
+
+// New columns are named, so that a misspelled heading is noticed.
+fn arrivals(before: Examples, after: Examples) -> Text {
+  "{after.size.with_noun("example", "examples")} saved, {after.size - before.size} new.\n"
+    + new_columns("New properties", properties_of(before), properties_of(after))
+    + new_columns("New labels", labels_of(before), labels_of(after))
+}
+
+fn new_columns(heading: Str, before: [Text], after: [Text]) -> Text {
+  added = after.filter(column => not before.has(column))
+  if added.is_empty() { "" } else { "{heading}: {names(added, added.size)}\n" }
+}
+
+fn corrections(before: Examples, after: Examples) -> Text {
+  var text = ""
+  for name, example in before {
+    for column, was in example.values {
+      now = after[name].values.get(column)
+      if now != was {
+        text += "{name}: {column} was {was}, and is now {now?.text() else "missing"}\n"
+      }
+    }
+  }
+
+  text
+}
+
+fn new_equalities(before: Collection, after: Collection) -> Text {
+  var text = ""
+  for at in with_fate(:upheld, before, after) {
+    statement = after.conjectures[at].statement
+    known = Set.of(equality_cases(statement, before.examples))
+    added = equality_cases(statement, after.examples).filter(name => not known.has(name))
+    if not added.is_empty() {
+      text += report.with_remark(after, at, "now also equal in {names(added)}")
+    }
+  }
+
+  text
+}
+
+fn totals(collection: Collection, effort: Effort) -> Text {
+  reach = if effort.is_complete {
+    "which is all of the short ones"
+  } else {
+    "and then the budget ran out"
+  }
+
+  "Tried {effort.tried.with_noun("formula", "formulas")}, {reach}.\n"
+    + "{collection.standing().size} standing, {collection.refuted().size} refuted.\n"
+}

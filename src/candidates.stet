@@ -58,12 +58,15 @@ fn each_of_length<E>(
   }
 }
 
+// Nested roundings and squares, as in ceil((a + 2)^2 / 2), fit by chance and tell nobody anything.
 fn can_apply(operation: Unary, operand: Formula) -> Bool {
   match operand {
     :property(_) => true
     :constant(_) => false
-    :unary(inner, _) => inner is :square and operation is not :square
-    :binary(_, _, _) => not is_extremum(operand)
+    :unary(:square, :property(_)) => operation is not :square
+    :unary(_, _) => false
+    :binary(_, left, right) =>
+      not is_extremum(operand) and left is not :unary(_, _) and right is not :unary(_, _)
   }
 }
 

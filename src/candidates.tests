@@ -27,3 +27,11 @@ test "the budget cuts off the longest formulas" {
   expect texts(budget) == all[..budget]
   expect list(["a", "b", "c"], budget).is_complete == (budget == all.size)
 }
+
+test "roundings and squares don't nest, apart from half of a square" {
+  all = texts(10_000)
+  expect all.has("floor(a^2 / 2)")
+  for nested in ["ceil((a + 2)^2 / 2)", "(floor(a / 2) + 1)^2", "ceil((a + floor(b / 2)) / 2)"] {
+    expect not all.has(nested)
+  }
+}

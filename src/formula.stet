@@ -2,6 +2,7 @@
 import big { Integer }
 import bytes { Bytes }
 import ./example { Example }
+import ./spelling { in_formula }
 
 pub type Formula =
   | property(Text)
@@ -100,7 +101,7 @@ pub Formula is Bytes
 pub Formula is Shown {
   fn text(self) -> Text {
     match self {
-      :property(name) => name
+      :property(name) => in_formula(name)
       :constant(n) => "{n}"
       :unary(:half_down, operand) => "floor({operand.as_factor()} / 2)"
       :unary(:half_up, operand) => "ceil({operand.as_factor()} / 2)"

@@ -50,7 +50,7 @@ test "a conjecture is refuted, rescued, and stands again after a correction" wit
       3 examples saved, 0 new.
 
       Corrected
-      two planes: depth was 1, and is now 2
+      In two planes: depth was 1, and is now 2
 
       Standing again
       C1    dim <= depth
@@ -95,6 +95,15 @@ test "what doesn't exist can't be shown or searched" with scenarios {
   with_collection(() => {
     expect run_command("show C3") == refusal(1, "there's no conjecture C3")
     expect run_command("-c typo search") == refusal(2, "\"typo\": no such file or folder")
+  })
+}
+
+test "Persian names are matched across keyboards, and printed left to right" with scenarios {
+  with_collection(() => {
+    expect run_command("-c fa add - --budget 2", input: "نام,عمق,بعد\nيك,۱,\n").exit_code == 0
+    expect run_command("-c fa add - --budget 2", input: "نام,بعد\nیک,۱\n").exit_code == 0
+    expect run_command("-c fa show 2").stdout
+      == "C2    عمق\u{200e} <= بعد\u{200e}\n        fits 1 example; equal in 1: یک\u{200e}\n"
   })
 }
 

@@ -3,6 +3,7 @@ import ./collection { Collection }
 import ./example { Examples, labels_of, properties_of }
 import ./report { entries, equality_cases, names, positions_where }
 import ./round { Effort }
+import ./spelling { in_line }
 
 // What a run did to a conjecture.
 type Fate = proposed | upheld | refuted | still_refuted | refuted_by_another | reinstated
@@ -61,7 +62,8 @@ fn corrections(before: Examples, after: Examples) -> Text {
     for column, was in example.values {
       now = after[name].values.get(column)
       if now != was {
-        text += "{name}: {column} was {was}, and is now {now?.text() else "missing"}\n"
+        cell = "{in_line(name)}: {in_line(column)}"
+        text += "In {cell} was {was}, and is now {now?.text() else "missing"}\n"
       }
     }
   }

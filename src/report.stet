@@ -1,6 +1,7 @@
 // Describes conjectures, with their evidence.
 import ./collection { Collection }
 import ./example { Examples }
+import ./spelling { in_line }
 import ./statement { Statement }
 
 // A list names this many of a conjecture's equality cases, and counts the rest.
@@ -80,7 +81,7 @@ fn refutation(statement: Statement, name: Str, examples: Examples) -> Text {
   example = examples[name]
   bound = statement.bound.evaluate(example) else panic("a counterexample has the values")
   value = example.values[statement.target]
-  "refuted by {name}, where {statement.target} is {value} and the bound is {bound}"
+  "refuted by {in_line(name)}, where {in_line(statement.target)} is {value} and the bound is {bound}"
 }
 
 // Returns the latest refuted conjecture that the statement is a special case of.
@@ -99,6 +100,6 @@ pub fn equality_cases(statement: Statement, examples: Examples) -> List<Text> {
 }
 
 pub fn names(all: [Text], max_names: Size = names_in_a_list) -> Text {
-  listed = all.first_items(max_names).join(", ")
+  listed = all.first_items(max_names).map(name => in_line(name)).join(", ")
   if all.size > max_names { "{listed} and {all.size - max_names} more" } else { listed }
 }

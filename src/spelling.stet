@@ -27,6 +27,24 @@ fn is_direction_mark(character: Char) -> Bool {
     | '\u{2066}'..='\u{2069}'
 }
 
+// A terminal lays out a Persian name right to left, together with any signs, digits and Persian
+// names after it, so a - b would read as b - a. A left-to-right mark after the name stops that.
+pub fn in_line(name: Str) -> Text {
+  is_persian = name.chars.any(character => unicode.script(character) is :arabic)
+  if is_persian { "{name}\u{200e}" } else { name }
+}
+
+// Puts a column's name in quotes if it could be mistaken for part of a formula.
+pub fn in_formula(name: Str) -> Text {
+  is_ambiguous = name.find_in(formula_signs) is not none or name.get(0) is some('0'..='9')
+  if is_ambiguous { "\"{in_line(name)}\"" } else { in_line(name) }
+}
+
+const formula_signs = ascii_set(" +-*/^,<>=")
+
+expect in_formula("reg(I)") == "reg(I)"
+expect in_formula("a-invariant") == `"a-invariant"`
+expect in_formula("2") == `"2"`
 expect normalized(" \u{200f}۱۲٣\u{a0}") == "123"
 expect normalized("يك") == "یک"
 expect normalized("Delta") == "Delta"

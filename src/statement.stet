@@ -3,6 +3,7 @@ import big { Integer }
 import bytes { Bytes }
 import ./example { Example }
 import ./formula { Formula }
+import ./spelling { in_formula }
 
 pub table Direction | symbol: Str {
   at_most           | "<="
@@ -111,7 +112,7 @@ pub Condition is Bytes
 
 pub Condition is Shown {
   fn text(self) -> Text {
-    if @answer { @label } else { "not {@label}" }
+    if @answer { in_formula(@label) } else { "not {in_formula(@label)}" }
   }
 }
 
@@ -119,7 +120,7 @@ pub Statement is Bytes
 
 pub Statement is Shown {
   fn text(self) -> Text {
-    inequality = "{@target} {@direction.symbol} {@bound}"
+    inequality = "{in_formula(@target)} {@direction.symbol} {@bound}"
     if @conditions.is_empty() { return inequality }
     conditions = @conditions.map(condition => condition.text()).join(" and ")
     "{inequality} if {conditions}"

@@ -3,11 +3,13 @@ import cli
 import io
 import system
 import ./collection { Collection }
+import ./example { properties_of }
 import ./news
 import ./report
 import ./round
 import ./rows { MergeError, Rows }
 import ./sheet
+import ./spelling { normalized }
 import ./store
 
 // Nothing is written but the collection.
@@ -30,11 +32,15 @@ type Command =
 
 data Search {
   budget: Size = 20_000,  // try at most this many formulas
+  without: List<Text>,    // leave this property out of the search
 }
 
 Options is cli.Cli { collection as "-c --collection FILE", command as "COMMAND" }
+Search is cli.Cli { without as "--without PROPERTY" }
 
 data NoSuchConjecture { id: Text }
+data NoSuchProperty { name: Text }
+data NotUtf8 {}
 
 fn run(path: Path, command: Command) -> Text {
   match command {
@@ -61,8 +67,6 @@ fn run(path: Path, command: Command) -> Text {
   }
 }
 
-data NotUtf8 {}
-
 fn read_rows(file: cli.FileOrDash) -> Rows {
   contents = io.reader_or_stdin(file.path()).read_all()
   sheet.parse(contents.utf8() else fail NotUtf8 {})
@@ -76,9 +80,16 @@ fn revise(
   store.update(path, (edit collection) => {
     before = collection
     change(edit collection)
-    effort = round.conjecture(edit collection, before, search.budget)
+    without = search.without.map(typed => property_named(typed, collection))
+    effort = round.conjecture(edit collection, before, search.budget, without)
     news.describe(before, collection, effort)
   })
+}
+
+fn property_named(typed: Str, collection: Collection) -> Text {
+  name = normalized(typed)
+  if not properties_of(collection.examples).has(name) { fail NoSuchProperty { name } }
+  name
 }
 
 fn explain(error: MergeError) -> Text {
@@ -104,6 +115,7 @@ fn main() -> u8 {
       sheet.SheetError(error) => report_error(1, error.text())
       MergeError(error) => report_error(1, explain(error))
       NoSuchConjecture(error) => report_error(1, "there's no conjecture {error.id}")
+      NoSuchProperty(error) => report_error(1, "there's no property {error.name}")
       store.Damaged(_) => report_error(2, "{path} is damaged, or isn't a collection")
       io.Error(error) => report_error(2, "{error}")
     }

@@ -107,6 +107,16 @@ test "Persian names are matched across keyboards, and printed left to right" wit
   })
 }
 
+test "leaving out a property uncovers the bounds that its identity hid" with scenarios {
+  with_collection(() => {
+    rows = "name,depth,pd,n\nA,8,8,16\nB,5,20,25\nC,23,24,47\n"
+    printed = run_command("-c ab add -", input: rows).stdout
+    expect printed.contains("n <= depth + pd") and not printed.contains("n >= 2 * depth\n")
+    expect run_command("-c ab search --without pd").stdout.contains("n >= 2 * depth\n")
+    expect run_command("-c ab search --without PD") == refusal(1, "there's no property PD")
+  })
+}
+
 test "collections are kept apart" with scenarios {
   with_collection(() => {
     expect run_command("-c other add second.csv").exit_code == 0

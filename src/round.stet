@@ -9,24 +9,34 @@ import ./statement { Statement }
 // How many formulas were tried, and whether those were all of the short ones.
 pub data Effort { tried: Int, is_complete: Bool }
 
-// `before` is the collection as the run found it.
-pub fn conjecture(edit collection: Collection, before: Collection, budget: Size) -> Effort {
+// `before` is the collection as the run found it. The search disregards the properties in
+// `without`, and the conjectures that mention them.
+pub fn conjecture(
+  edit collection: Collection,
+  before: Collection,
+  budget: Size,
+  without: [Text] = [],
+) -> Effort {
   claim collection.only_adds_conjectures_to(old collection)
 
   for rescued in first_rescues(collection, before) { admit(edit collection, rescued) }
 
-  properties = properties_of(collection.examples)
+  properties = properties_of(collection.examples).filter(name => not without.has(name))
   formulas = candidates.list(properties, budget)
   found = find_bounds(
     collection.examples,
-    collection.standing(),
-    collection.refuted(),
+    not_mentioning(without, collection.standing()),
+    not_mentioning(without, collection.refuted()),
     properties,
     formulas,
   )
 
   for statement in found { admit(edit collection, statement) }
   Effort { tried: formulas.count, is_complete: formulas.is_complete }
+}
+
+fn not_mentioning(properties: [Text], statements: [Statement]) -> List<Statement> {
+  statements.filter(statement => not properties.any(name => statement.mentions(name)))
 }
 
 // The group may have been working on a conjecture that has just fallen, so its widest rescue is

@@ -79,6 +79,11 @@ pub fn Collection.correct(edit self, rows: Rows) {
       }
   }
 
+  // Even a corrected example stays the counterexample for as long as it breaks the conjecture.
+  claim every at, was in old @conjectures {
+    if was.agrees_with(@examples) { @conjectures[at].counterexample == was.counterexample }
+  }
+
   self = @with_examples(with_corrections(@examples, rows))
 }
 

@@ -27,7 +27,7 @@ type Command =
   | search(Search)                         // search without new rows
   | list                                   // list the standing conjectures
   | refuted                                // list the refuted ones, with their counterexamples
-  | show(id: Text)                         // show one, such as C7, with all its equality cases
+  | show(id: Text)                         // show one by its number, with all its equality cases
   | export                                 // print the saved examples as CSV
 
 data Search {

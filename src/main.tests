@@ -8,7 +8,7 @@ const second = "name,depth,dim,cm\ntwo planes,1,2,no\n"
 const mended = "name,depth\ntwo planes,2\n"
 
 // Runs a test's commands on a machine where first.csv has been added. Its budget allows just the
-// formulas depth and dim, so C1 is dim <= depth and C2 is depth <= dim.
+// formulas depth and dim, so (1) is dim <= depth and (2) is depth <= dim.
 fn with_collection(scene: fn()) {
   files = [("first.csv", first), ("second.csv", second), ("mended.csv", mended)]
   scenarios.run(main, autostart: false, files: files.map(x => (x.0, x.1.bytes)), () => {
@@ -35,12 +35,12 @@ test "a conjecture is refuted, rescued, and stands again after a correction" wit
       3 examples saved, 1 new.
 
       Refuted
-      C1    dim <= depth
+      (1)   dim <= depth
               refuted by two planes, where dim is 2 and the bound is 1
 
       New conjectures
-      C3    dim <= depth if cm
-              rescues C1; fits 2 examples; equal in 2: plane, space
+      (3)   dim <= depth if cm
+              rescues (1); fits 2 examples; equal in 2: plane, space
 
       Tried 2 formulas, and then the budget ran out.
       2 standing, 1 refuted.
@@ -53,11 +53,11 @@ test "a conjecture is refuted, rescued, and stands again after a correction" wit
       In two planes: depth was 1, and is now 2
 
       Standing again
-      C1    dim <= depth
+      (1)   dim <= depth
               fits 3 examples; equal in 3: plane, space, two planes
 
       New equality cases
-      C2    depth <= dim
+      (2)   depth <= dim
               now also equal in two planes
 
       Tried 2 formulas, and then the budget ran out.
@@ -74,8 +74,8 @@ test "neither a search nor a correction brings back what's still broken" with sc
     expect run_command("refuted").stdout.contains("refuted by two planes")
     printed = run_command("correct -", input: "name,depth\ntwo planes,?\n").stdout
     expect printed.contains("depth was 1, and is now missing")
-    expect printed.contains("Still refuted, by another example\nC1 ")
-    expect run_command("show C1").stdout.contains("refuted by fat line")
+    expect printed.contains("Still refuted, by another example\n(1) ")
+    expect run_command("show 1").stdout.contains("refuted by fat line")
     standing = run_command("list").stdout
     expect standing.contains("depth <= dim\n")
     expect not standing.contains("dim <= depth\n") and not standing.contains("depth >= dim\n")
@@ -87,13 +87,13 @@ test "a label that arrives later rescues an old conjecture" with scenarios {
     expect not run_command("add -", input: "name,depth,dim\nX,1,2\n").stdout.contains("rescues")
     printed = run_command("add -", input: "name,smooth\nplane,yes\nspace,yes\nX,no\n").stdout
     expect printed.contains("New labels: smooth\n")
-    expect printed.contains("dim <= depth if smooth\n        rescues C1;")
+    expect printed.contains("dim <= depth if smooth\n        rescues (1);")
   })
 }
 
 test "what doesn't exist can't be shown or searched" with scenarios {
   with_collection(() => {
-    expect run_command("show C3") == refusal(1, "there's no conjecture C3")
+    expect run_command("show 3") == refusal(1, "there's no conjecture 3")
     expect run_command("-c typo search") == refusal(2, "\"typo\": no such file or folder")
   })
 }
@@ -103,7 +103,7 @@ test "Persian names are matched across keyboards, and printed left to right" wit
     expect run_command("-c fa add - --budget 2", input: "نام,عمق,بعد\nيك,۱,\n").exit_code == 0
     expect run_command("-c fa add - --budget 2", input: "نام,بعد\nیک,۱\n").exit_code == 0
     expect run_command("-c fa show 2").stdout
-      == "C2    عمق\u{200e} <= بعد\u{200e}\n        fits 1 example; equal in 1: یک\u{200e}\n"
+      == "(2)   عمق\u{200e} <= بعد\u{200e}\n        fits 1 example; equal in 1: یک\u{200e}\n"
   })
 }
 

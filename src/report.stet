@@ -1,17 +1,17 @@
 // Describes conjectures, with their evidence.
 import ./collection { Collection }
 import ./example { Examples }
-import ./spelling { in_line }
+import ./spelling { in_line, normalized }
 import ./statement { Statement }
 
 // A list names this many of a conjecture's equality cases, and counts the rest.
 const names_in_a_list = 5
 
-// The conjecture at position 0 is called C1.
-pub fn id_of(at: Int) -> Text { "C{at + 1}" }
+// Conjectures are numbered from (1), like equations. A name such as C5 could be an example's.
+pub fn id_of(at: Int) -> Text { "({at + 1})" }
 
 pub fn position_of(id: Str, collection: Collection) -> Int? {
-  number = try id.upper_ascii().trim_prefix("C").parse_digits(10)
+  number = try normalized(id).parse_digits(10)
   if 1 <= number <= collection.conjectures.size { number - 1 } else { none }
 }
 

@@ -14,9 +14,9 @@ fn sample() -> Collection {
 
 test "standing conjectures are listed with their evidence, the tightest first" {
   expect standing(sample()) == """
-    C3    depth >= dim if cm
-            rescues C2; fits 6 examples; equal in 6: A, B, C, D, E and 1 more
-    C1    depth <= 9
+    (3)   depth >= dim if cm
+            rescues (2); fits 6 examples; equal in 6: A, B, C, D, E and 1 more
+    (1)   depth <= 9
             fits 7 examples; never equal
 
     """
@@ -24,7 +24,7 @@ test "standing conjectures are listed with their evidence, the tightest first" {
 
 test "a refuted conjecture is listed with its counterexample" {
   expect refuted(sample()) == """
-    C2    depth >= dim
+    (2)   depth >= dim
             refuted by G, where depth is 1 and the bound is 3
 
     """
@@ -35,6 +35,6 @@ test "one conjecture is shown with all of its equality cases" {
 }
 
 test "an id names a conjecture that exists" {
-  expect position_of(each("C3", "c3", "3"), sample()) == 2
-  expect position_of(each("C0", "C4", "C", "-1", "99999999999999999999999"), sample()) is none
+  expect position_of(each("3", "۳"), sample()) == 2
+  expect position_of(each("0", "4", "C", "-1", "99999999999999999999999"), sample()) is none
 }

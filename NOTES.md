@@ -5,6 +5,10 @@
   counterexample, so it goes on standing.
 - What if a counterexample is corrected, and another saved example breaks the conjecture too? It
   stays refuted, and that example becomes its counterexample.
+- Must a rescue be sharper than the standing bounds? A conjecture that has just fallen gets its
+  widest rescue regardless, unless that already stands. Any other rescue has to be sharper somewhere.
+- Should a run limit how many bounds it keeps? It doesn't, so hundreds of examples with unrelated
+  properties can give over a thousand. Reports put those with the most equality cases first.
 
 ## Rules that must always hold
 1. No saved example breaks a standing conjecture, in exact arithmetic, however large its numbers.
@@ -14,3 +18,25 @@
 5. Adding rows never changes or loses a value that we saved.
 6. A bound that the search proposes is sharper, on some example, than those that we had.
 7. A run is saved whole or not at all, even if the power fails or a colleague runs at the same time.
+
+## Other rules
+- `add` refuses a value that differs from the saved one, and `correct` refuses an unknown example.
+  A blank cell changes nothing in either, and nor does `?` in `add`.
+- One mistake refuses the whole file. That includes a decimal such as 2.0, a name on two rows, and a
+  column that would hold both numbers and labels.
+- Cells are separated by whichever of a comma, a semicolon or a tab comes first in the file.
+- Case matters in names. They're saved with Latin digits, with Persian ی and ک for the Arabic
+  letters, and without direction marks or surrounding spaces.
+- A column whose name could be misread as a formula, such as a-invariant, is printed in quotes. An
+  invisible left-to-right mark follows each Persian name in a report.
+- A conjecture keeps its number for good, even when it's refuted or stands again. Its rescues go on
+  standing when it does.
+- An inequality bounds each property that it adds or subtracts, so it isn't proposed again
+  rearranged. A multiple is different: `m <= floor(n / 2)` and `n >= 2 * m` may both stand.
+- A bound that a run finds, and then beats on every example, is never reported.
+- No formula uses a property twice. A `max` is only an upper bound, and a `min` only a lower one.
+- Each search starts again from the shortest formulas, and takes properties in order of name.
+- A condition asks for a label to be yes or no, and a conjecture has at most two. A new condition has
+  to be known to be false for some counterexample, and true for some example that fits.
+- Every refuted conjecture is tried for a rescue on every run, outside the budget. A formula that
+  never stood is tried with one condition if it has at most three parts.

@@ -1,7 +1,7 @@
 // The group's examples and conjectures. Only this module can change them, so its claims hold
 // whatever the search proposes.
 import ./example { Examples }
-import ./rows { Rows, with_additions, with_corrections }
+import ./rows { Rows, is_addition, with_additions, with_corrections }
 import ./statement { Statement }
 
 // A conjecture stands until it has a counterexample, which is the name of a saved example.
@@ -50,6 +50,10 @@ pub fn Collection.restore(
 }
 
 pub fn Collection.add(edit self, rows: Rows) {
+  // Every row is taken in, and no example or value is invented.
+  claim if succeeds { is_addition(@examples, old @examples, rows) }
+  claim if fails { identical(self, old self) }
+
   // Every conjecture is kept, and every refuted one keeps its counterexample.
   claim @conjectures.size == old @conjectures.size
   claim every at, was in old @conjectures {

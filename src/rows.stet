@@ -12,8 +12,32 @@ pub type MergeError =
   | no_such_example(name: Text)
   | mixed_column(column: Text, has_number: Text, has_label: Text)
 
+// The value that a row gives for a column. It's none for a `?` and for a blank.
+spec fn given_value(rows: Rows, name: Text, column: Text) -> Value? {
+  try (try rows.get(name)).get(column)
+}
+
+spec fn saved_value(examples: Examples, name: Text, column: Text) -> Value? {
+  (try examples.get(name)).values.get(column)
+}
+
+spec fn value_once_added(saved: Examples, rows: Rows, name: Text, column: Text) -> Value? {
+  given_value(rows, name, column) else saved_value(saved, name, column)
+}
+
+// True if `now` has the saved examples and the rows, with all of their values and no others.
+pub spec fn is_addition(now: Examples, saved: Examples, rows: Rows) -> Bool {
+  every name: Text {
+    now.has(name) == (saved.has(name) or rows.has(name)) and every column: Text {
+      saved_value(now, name, column) == value_once_added(saved, rows, name, column)
+    }
+  }
+}
+
 // Adds new examples, and fills in values that were missing.
 pub fn with_additions(saved: Examples, rows: Rows) -> Examples {
+  claim if succeeds { is_addition(result, saved, rows) }
+
   // No saved value is changed or lost.
   claim if succeeds {
     every name, example in saved { result.get(name) is some(now) and now.extends(example) }
@@ -25,6 +49,17 @@ pub fn with_additions(saved: Examples, rows: Rows) -> Examples {
 
   var examples = saved
   for name, row in rows {
+    invariant every other: Text {
+      every column: Text {
+        saved_value(examples, other, column)
+          == if _rest.has(other) {
+            saved_value(saved, other, column)
+          } else {
+            value_once_added(saved, rows, other, column)
+          }
+      }
+    }
+
     examples[name] = filled_in(name, saved.get(name) else Example {}, row)
   }
 
@@ -38,6 +73,12 @@ spec fn has_values_of(example: Example, row: Row) -> Bool {
 
 fn filled_in(name: Str, saved: Example, row: Row) -> Example {
   claim if succeeds { result.extends(saved) and has_values_of(result, row) }
+  claim if succeeds {
+    every column: Text {
+      result.values.get(column)
+        == if row.get(column) is some(some(given)) { given } else { saved.values.get(column) }
+    }
+  }
 
   var example = saved
   for column, cell in row {

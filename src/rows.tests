@@ -1,4 +1,4 @@
-import ./helpers { examples_of, rows_of }
+import ./helpers { example_of, examples_of, rows_of }
 
 fn saved() -> Examples { examples_of("A: dim=3 cm=yes; B: dim=2") }
 
@@ -10,6 +10,11 @@ test "adding brings new examples and fills gaps, and may repeat what's saved" {
 test "adding neither changes nor erases a value" {
   expect with_additions(saved(), rows_of("A: dim=4")) fails :conflict("A", "dim", _, _)
   expect with_additions(saved(), rows_of("A: dim=?")) == saved()
+}
+
+test "an unknown value stays missing, however wide its row" {
+  expect with_additions(saved(), rows_of("C: a=1 b=2 c=3 d=4 e=5 f=6 g=7 cm=? dim=?"))["C"]
+    == example_of("a=1 b=2 c=3 d=4 e=5 f=6 g=7")
 }
 
 test "a correction replaces or erases just the values that it names" {

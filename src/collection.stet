@@ -1,7 +1,7 @@
 // The group's examples and conjectures. Only this module can change them, so its claims hold
 // whatever the search proposes.
 import ./example { Examples }
-import ./rows { Rows, is_addition, with_additions, with_corrections }
+import ./rows { Rows, is_addition, is_correction, with_additions, with_corrections }
 import ./statement { Statement }
 
 // A conjecture stands until it has a counterexample, which is the name of a saved example.
@@ -74,6 +74,10 @@ pub fn Collection.add(edit self, rows: Rows) {
 }
 
 pub fn Collection.correct(edit self, rows: Rows) {
+  // Every value that's given is stored, and every other value is kept.
+  claim if succeeds { is_correction(@examples, old @examples, rows) }
+  claim if fails { identical(self, old self) }
+
   // A refuted conjecture keeps its counterexample, unless that's one of the corrected examples.
   claim @conjectures.size == old @conjectures.size
   claim every at, was in old @conjectures {

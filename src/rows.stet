@@ -93,8 +93,25 @@ fn filled_in(name: Str, saved: Example, row: Row) -> Example {
   example
 }
 
+spec fn value_once_corrected(saved: Examples, rows: Rows, name: Text, column: Text) -> Value? {
+  is_named = rows.get(name) is some(row) and row.has(column)
+  if is_named { given_value(rows, name, column) } else { saved_value(saved, name, column) }
+}
+
+// True if `now` has the same examples, with the rows' values in the cells that they name, and the
+// saved values in all the others.
+pub spec fn is_correction(now: Examples, saved: Examples, rows: Rows) -> Bool {
+  every name: Text {
+    now.has(name) == saved.has(name) and every column: Text {
+      saved_value(now, name, column) == value_once_corrected(saved, rows, name, column)
+    }
+  }
+}
+
 // Replaces saved values, and erases those that a row calls unknown.
 pub fn with_corrections(saved: Examples, rows: Rows) -> Examples {
+  claim if succeeds { is_correction(result, saved, rows) }
+
   // An example that no row names is left alone.
   claim if succeeds {
     every name: Text {
@@ -104,6 +121,17 @@ pub fn with_corrections(saved: Examples, rows: Rows) -> Examples {
 
   var examples = saved
   for name, row in rows {
+    invariant every other: Text {
+      every column: Text {
+        saved_value(examples, other, column)
+          == if _rest.has(other) {
+            saved_value(saved, other, column)
+          } else {
+            value_once_corrected(saved, rows, other, column)
+          }
+      }
+    }
+
     example = saved.get(name) else fail MergeError.no_such_example(name)
     examples[name] = corrected(example, row)
   }
@@ -113,6 +141,11 @@ pub fn with_corrections(saved: Examples, rows: Rows) -> Examples {
 }
 
 fn corrected(take example: Example, row: Row) -> Example {
+  claim every column: Text {
+    result.values.get(column)
+      == if row.get(column) is some(cell) { cell } else { (old example).values.get(column) }
+  }
+
   for column, cell in row {
     if cell is some(value) {
       example.values[column] = value

@@ -1,7 +1,9 @@
 // The group's examples and conjectures. Only this module can change them, so its claims hold
 // whatever the search proposes.
 import ./example { Examples }
-import ./rows { Rows, is_addition, is_correction, with_additions, with_corrections }
+import ./rows {
+  Rows, can_add, can_correct, is_addition, is_correction, with_additions, with_corrections,
+}
 import ./statement { Statement }
 
 // A conjecture stands until it has a counterexample, which is the name of a saved example.
@@ -50,9 +52,12 @@ pub fn Collection.restore(
 }
 
 pub fn Collection.add(edit self, rows: Rows) {
+  // Rows are only refused for cause, and then nothing changes.
+  claim succeeds == can_add(old @examples, rows)
+  claim if fails { identical(self, old self) }
+
   // Every row is taken in, and no example or value is invented.
   claim if succeeds { is_addition(@examples, old @examples, rows) }
-  claim if fails { identical(self, old self) }
 
   // Every conjecture is kept, and every refuted one keeps its counterexample.
   claim @conjectures.size == old @conjectures.size
@@ -74,9 +79,12 @@ pub fn Collection.add(edit self, rows: Rows) {
 }
 
 pub fn Collection.correct(edit self, rows: Rows) {
+  // Rows are only refused for cause, and then nothing changes.
+  claim succeeds == can_correct(old @examples, rows)
+  claim if fails { identical(self, old self) }
+
   // Every value that's given is stored, and every other value is kept.
   claim if succeeds { is_correction(@examples, old @examples, rows) }
-  claim if fails { identical(self, old self) }
 
   // A refuted conjecture keeps its counterexample, unless that's one of the corrected examples.
   claim @conjectures.size == old @conjectures.size

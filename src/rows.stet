@@ -34,8 +34,28 @@ pub spec fn is_addition(now: Examples, saved: Examples, rows: Rows) -> Bool {
   }
 }
 
+// True if no row contradicts a saved value, and no column would hold both numbers and labels.
+pub spec fn can_add(saved: Examples, rows: Rows) -> Bool {
+  if any name, row in rows { contradicts(row, saved.get(name) else Example {}) } { return false }
+  every column: Text {
+    is_of_one_kind(name => value_once_added(saved, rows, name, column))
+  }
+}
+
+spec fn contradicts(row: Row, saved: Example) -> Bool {
+  any column, cell in row {
+    cell is not none and saved.values.has(column) and saved.values.get(column) != cell
+  }
+}
+
+spec fn is_of_one_kind(value_of: fn(Text) -> Value?) -> Bool {
+  not ((any name: Text { value_of(name) is some(:number(_)) })
+    and any name: Text { value_of(name) is some(:label(_)) })
+}
+
 // Adds new examples, and fills in values that were missing.
 pub fn with_additions(saved: Examples, rows: Rows) -> Examples {
+  claim succeeds == can_add(saved, rows)
   claim if succeeds { is_addition(result, saved, rows) }
 
   // No saved value is changed or lost.
@@ -72,6 +92,7 @@ spec fn has_values_of(example: Example, row: Row) -> Bool {
 }
 
 fn filled_in(name: Str, saved: Example, row: Row) -> Example {
+  claim fails == contradicts(row, saved)
   claim if succeeds { result.extends(saved) and has_values_of(result, row) }
   claim if succeeds {
     every column: Text {
@@ -108,8 +129,17 @@ pub spec fn is_correction(now: Examples, saved: Examples, rows: Rows) -> Bool {
   }
 }
 
+// True if every row names a saved example, and no column would hold both numbers and labels.
+pub spec fn can_correct(saved: Examples, rows: Rows) -> Bool {
+  if any name, _ in rows { not saved.has(name) } { return false }
+  every column: Text {
+    is_of_one_kind(name => value_once_corrected(saved, rows, name, column))
+  }
+}
+
 // Replaces saved values, and erases those that a row calls unknown.
 pub fn with_corrections(saved: Examples, rows: Rows) -> Examples {
+  claim succeeds == can_correct(saved, rows)
   claim if succeeds { is_correction(result, saved, rows) }
 
   // An example that no row names is left alone.
@@ -159,19 +189,34 @@ fn corrected(take example: Example, row: Row) -> Example {
 
 // A label that was typed as 1 in one row would otherwise be passed over as missing.
 fn check_kinds(examples: Examples) {
-  var with_number = Map<Text, Text>(), with_label = Map<Text, Text>()
-  for name, example in examples {
-    for column, value in example.values {
-      match value {
-        :number(_) => with_number[column] = name
-        :label(_) => with_label[column] = name
-      }
-    }
-  }
+  claim succeeds
+    == every column: Text { is_of_one_kind(name => saved_value(examples, name, column)) }
 
+  with_number = holders(examples, value => value is :number(_))
+  with_label = holders(examples, value => value is :label(_))
   for column, has_number in with_number {
     if with_label.get(column) is some(has_label) {
       fail MergeError.mixed_column(column, has_number, has_label)
     }
   }
+}
+
+// For each column that has a wanted value, returns the name of an example that holds one.
+fn holders(examples: Examples, is_wanted: fn(Value) -> Bool) -> Map<Text, Text> {
+  claim every column, name in result {
+    saved_value(examples, name, column) is some(value) and is_wanted(value)
+  }
+
+  claim every _, example in examples {
+    every column, value in example.values { result.has(column) or not is_wanted(value) }
+  }
+
+  var found = Map<Text, Text>()
+  for name, example in examples {
+    for column, value in example.values {
+      if is_wanted(value) { found[column] = name }
+    }
+  }
+
+  found
 }

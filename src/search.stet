@@ -3,8 +3,9 @@ import parallel
 import ./candidates { Candidates }
 import ./example { Examples }
 import ./formula { Formula }
-import ./frontier { Column, Frontier, Side, is_sharper }
+import ./frontier { Column, Frontier, is_sharper }
 import ./rescue { conditions_of, rescues }
+import ./sharpness { Side }
 import ./statement { Condition, Direction, Statement }
 
 // Nearly any long formula fits some small class of examples by chance, so a formula that never

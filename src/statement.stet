@@ -48,6 +48,13 @@ pub spec fn Statement.is_broken_by(self, example: Example) -> Bool {
   @exact_verdict(example) is :broken
 }
 
+// The distance from the target to its bound, where the statement applies.
+pub spec fn Statement.exact_slack(self, example: Example) -> Int? {
+  if @exact_verdict(example) is :does_not_apply { return none }
+  gap = (try @bound.exact(example)) - (try Formula.property(@target).exact(example))
+  if @direction is :at_most { gap } else { -gap }
+}
+
 pub fn Condition.is_met_by(self, example: Example) -> Bool {
   example.values.get(@label) is some(:label(answer)) and answer == @answer
 }
@@ -55,6 +62,9 @@ pub fn Condition.is_met_by(self, example: Example) -> Bool {
 // Returns the room between the target and its bound, which is negative for a counterexample, or
 // none if the statement doesn't apply.
 pub fn Statement.slack(self, example: Example) -> Integer? {
+  claim (result is none) == (@exact_slack(example) is none)
+  claim if result is some(slack) { @exact_slack(example) == slack.value() }
+
   if not @conditions.all(condition => condition.is_met_by(example)) { return none }
   some(:number(target)) = example.values.get(@target) else return none
   bound = try @bound.evaluate(example)

@@ -49,7 +49,11 @@ spec fn room_left(bound: Integer, side: Side, example: Example) -> Int {
   if side.direction is :at_most { bound.value() - value } else { value - bound.value() }
 }
 
-pub fn Frontier.new(examples: Examples) -> Frontier { Frontier { examples } }
+pub fn Frontier.new(examples: Examples) -> Frontier {
+  claim identical(result.examples, examples) and result.recorded.is_empty()
+
+  Frontier { examples }
+}
 
 pub fn Frontier.bounds(self, side: Side) -> Column {
   @sharpest.get(side) else List.filled(@examples.size, none)

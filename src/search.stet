@@ -5,7 +5,7 @@ import ./example { Examples }
 import ./formula { Formula }
 import ./frontier { Column, Frontier, is_sharper }
 import ./rescue { conditions_of, rescues }
-import ./sharpness { Side }
+import ./sharpness { Side, each_is_sharper, sharper_than_fewer, sharper_when_joined }
 import ./statement { Condition, Direction, Statement }
 
 // Nearly any long formula fits some small class of examples by chance, so a formula that never
@@ -26,6 +26,11 @@ data Lead { statement: Statement, equalities: Int }
 
 type Fit = broken | no_sharper | sharper(equalities: Int)
 
+// The new bounds so far, and the frontier that they make together with the standing ones.
+type Findings { standing: [Statement], found: List<Statement>, frontier: Frontier }
+  claim @frontier.recorded == @standing + @found
+  claim each_is_sharper(@found, @standing, @frontier.examples)
+
 // Returns new bounds on the targets. Each is sharper somewhere than the standing statements and the
 // new ones before it, so that a short formula is preferred to a long one that does no better.
 pub fn find_bounds(
@@ -35,23 +40,24 @@ pub fn find_bounds(
   targets: [Text],
   candidates: Candidates,
 ) -> List<Statement> {
-  var frontier = Frontier.new(examples), found = List<Statement>()
-  for statement in standing { frontier.record(statement) }
+  claim each_is_sharper(result, standing, examples)
+
+  var findings = Findings.new(examples, standing)
 
   // A label that has only just arrived may rescue a statement that was refuted long ago.
   conditions = conditions_of(examples)
   for rescued in parallel.map(refuted, broken => rescues(broken, conditions, examples)) {
-    found.append(keep_sharper(edit frontier, rescued))
+    findings.keep_sharper(rescued)
   }
 
   survey = Survey.new(examples, conditions)
   for length, formulas in candidates.by_length {
-    goals = goals_for(targets, examples, frontier)
+    goals = goals_for(targets, examples, findings.frontier)
     leads = parallel.map(formulas, formula => survey.leads_from(formula, length, goals))
-    found.append(keep_sharper(edit frontier, best_first(leads.join([]))))
+    findings.keep_sharper(best_first(leads.join([])))
   }
 
-  found.filter(statement => not frontier.beats_everywhere(statement))
+  findings.unbeaten()
 }
 
 // Of two arrangements of one inequality, the upper bound is the usual way to write it.
@@ -66,11 +72,47 @@ fn best_first(take leads: List<Lead>) -> List<Statement> {
   leads.map(lead => lead.statement)
 }
 
-fn keep_sharper(edit frontier: Frontier, statements: [Statement]) -> List<Statement> {
-  var kept = List<Statement>()
-  for statement in statements {
-    if not frontier.is_improved_by(statement) { continue }
+fn Findings.new(examples: Examples, standing: [Statement]) -> Findings {
+  claim identical(result.frontier.examples, examples) and result.standing == standing
+
+  var frontier = Frontier.new(examples)
+  for at, statement in standing {
+    invariant identical(frontier.examples, examples) and frontier.recorded == standing[..at]
+
     frontier.record(statement)
+  }
+
+  Findings { standing, found: [], frontier }
+}
+
+fn Findings.keep_sharper(edit self, statements: [Statement]) {
+  claim identical(@frontier.examples, old @frontier.examples) and @standing == old @standing
+
+  for statement in statements {
+    if not @frontier.is_improved_by(statement) { continue }
+    proof sharper_when_joined(@found, [statement], @standing, @frontier.examples)
+    @frontier.record(statement)
+    @found.push(statement)
+  }
+}
+
+// Leaves out the bounds that later ones have beaten on every example.
+fn Findings.unbeaten(self) -> List<Statement> {
+  claim each_is_sharper(result, @standing, @frontier.examples)
+
+  var kept = List<Statement>()
+  for at, statement in @found {
+    invariant every one in kept { @found[..at].has(one) }
+    invariant each_is_sharper(kept, @standing, @frontier.examples)
+
+    if @frontier.beats_everywhere(statement) { continue }
+    proof sharper_than_fewer(
+      statement,
+      @standing + @found[..at],
+      @standing + kept,
+      @frontier.examples,
+    )
+    proof sharper_when_joined(kept, [statement], @standing, @frontier.examples)
     kept.push(statement)
   }
 

@@ -47,3 +47,32 @@ pub spec fn is_sharper_somewhere(
     any _, example in examples { is_sharpest(statement, rivals, side, example) }
   }
 }
+
+// True if each statement is sharper somewhere than the standing ones and those found before it.
+pub spec fn each_is_sharper(found: [Statement], standing: [Statement], examples: Examples) -> Bool {
+  every at, statement in found {
+    is_sharper_somewhere(statement, standing + found[..at], examples)
+  }
+}
+
+pub proof fn sharper_than_fewer(
+  statement: Statement,
+  rivals: [Statement],
+  fewer: [Statement],
+  examples: Examples,
+) {
+  require is_sharper_somewhere(statement, rivals, examples)
+  require every rival in fewer { rivals.has(rival) }
+  claim is_sharper_somewhere(statement, fewer, examples)
+}
+
+pub proof fn sharper_when_joined(
+  first: [Statement],
+  second: [Statement],
+  standing: [Statement],
+  examples: Examples,
+) {
+  require each_is_sharper(first, standing, examples)
+  require each_is_sharper(second, standing + first, examples)
+  claim each_is_sharper(first + second, standing, examples)
+}

@@ -16,7 +16,9 @@
 3. A refuted conjecture names a saved example that really breaks it.
 4. It keeps that counterexample, and never stands again, unless we correct that example.
 5. Adding rows never changes or loses a value that we saved.
-6. A bound that the search proposes is sharper, on some example, than those that we had.
+6. A bound that the search proposes is sharper, on some example, than those that we had. The first
+   rescue of a conjecture that has just fallen needn't be, and a run with `--without` doesn't compare
+   with the bounds that mention what it leaves out.
 7. A run is saved whole or not at all, even if the power fails or a colleague runs at the same time.
 
 ## Other rules

@@ -129,6 +129,8 @@ pub spec fn Collection.only_adds_conjectures_to(self, earlier: Collection) -> Bo
 }
 
 pub fn Collection.standing(self) -> List<Statement> {
+  claim every one in @conjectures { result.has(one.statement) or not one.is_standing() }
+
   @conjectures.filter(one => one.is_standing()).map(one => one.statement)
 }
 

@@ -16,6 +16,8 @@ pub fn conditions_of(examples: Examples) -> List<Condition> {
 // A condition has to be known to be false for some counterexample. Otherwise a label would rescue
 // any statement just by being missing from the examples that break it.
 pub fn rescues(broken: Statement, conditions: [Condition], examples: Examples) -> List<Statement> {
+  claim every rescued in result { rescued.is_case_of(broken) }
+
   if broken.conditions.size >= max_conditions { return [] }
   var supporting = List<Int>(), breaking = List<Int>()
   for at in 0..examples.size {

@@ -1,13 +1,41 @@
 // What each run does once its rows are in: rescue what they broke, and look for new bounds.
 import ./candidates
-import ./collection { Collection }
+import ./collection { Collection, Conjecture }
 import ./example { properties_of }
 import ./rescue { conditions_of, rescues }
 import ./search { find_bounds }
+import ./sharpness { each_is_sharper, is_sharper_somewhere, sharper_than_fewer }
 import ./statement { Statement }
 
 // How many formulas were tried, and whether those were all of the short ones.
 pub data Effort { tried: Int, is_complete: Bool }
+
+// True if the statement is a special case of a conjecture that stood before, and is now refuted.
+spec fn rescues_fallen(statement: Statement, before: Collection, now: Collection) -> Bool {
+  any at, was in before.conjectures {
+    was.is_standing()
+      and statement.is_case_of(was.statement)
+      and now.conjectures.get(at) is some(fallen)
+      and not fallen.is_standing()
+  }
+}
+
+// The standing bounds that a new one is compared with.
+spec fn rivals_among(conjectures: [Conjecture], without: [Text]) -> [Statement] {
+  conjectures
+    .filter(one => one.is_standing() and not without.any(name => one.statement.mentions(name)))
+    .map(one => one.statement)
+}
+
+// True if the conjecture is sharper somewhere than the standing ones with lower numbers.
+spec fn is_progress(collection: Collection, at: Int, without: [Text]) -> Bool {
+  newcomer = collection.conjectures.get(at) else return false
+  is_sharper_somewhere(
+    newcomer.statement,
+    rivals_among(collection.conjectures[..at], without),
+    collection.examples,
+  )
+}
 
 // `before` is the collection as the run found it. The search disregards the properties in
 // `without`, and the conjectures that mention them.
@@ -19,7 +47,13 @@ pub fn conjecture(
 ) -> Effort {
   claim collection.only_adds_conjectures_to(old collection)
 
-  for rescued in first_rescues(collection, before) { admit(edit collection, rescued) }
+  // A new conjecture is sharper somewhere, unless it rescues one that has just fallen.
+  claim every at in old collection.conjectures.size..collection.conjectures.size {
+    is_progress(collection, at, without)
+      or rescues_fallen(collection.conjectures[at].statement, before, old collection)
+  }
+
+  admit(edit collection, first_rescues(collection, before))
 
   properties = properties_of(collection.examples).filter(name => not without.has(name))
   formulas = candidates.list(properties, budget)
@@ -31,17 +65,51 @@ pub fn conjecture(
     formulas,
   )
 
-  for statement in found { admit(edit collection, statement) }
+  spec earlier = collection
+  spec rivals = not_mentioning(without, collection.standing())
+  admit(edit collection, found)
+  proof progress_when_admitted(earlier, found, collection, rivals, without)
   Effort { tried: formulas.count, is_complete: formulas.is_complete }
 }
 
+proof fn progress_when_admitted(
+  earlier: Collection,
+  found: [Statement],
+  now: Collection,
+  rivals: [Statement],
+  without: [Text],
+) {
+  require each_is_sharper(found, rivals, now.examples)
+  require every rival in rivals_among(earlier.conjectures, without) { rivals.has(rival) }
+  require now.conjectures
+    == earlier.conjectures + found.map(statement => Conjecture { statement, counterexample: none })
+  claim every at in earlier.conjectures.size..now.conjectures.size {
+    is_progress(now, at, without)
+  } by {
+    done = at - earlier.conjectures.size
+    fewer = rivals_among(now.conjectures[..at], without)
+    prove now.conjectures[at].statement == found[done]
+    prove now.conjectures[..at]
+      == earlier.conjectures
+        + found[..done].map(statement => Conjecture { statement, counterexample: none })
+    prove every rival in fewer { rivals.has(rival) or found[..done].has(rival) }
+    sharper_than_fewer(found[done], rivals + found[..done], fewer, now.examples)
+  }
+}
+
 fn not_mentioning(properties: [Text], statements: [Statement]) -> List<Statement> {
+  claim every statement in statements {
+    result.has(statement) == not properties.any(name => statement.mentions(name))
+  }
+
   statements.filter(statement => not properties.any(name => statement.mentions(name)))
 }
 
 // The group may have been working on a conjecture that has just fallen, so its widest rescue is
 // kept even where other bounds are as sharp.
 fn first_rescues(collection: Collection, before: Collection) -> List<Statement> {
+  claim every rescued in result { rescues_fallen(rescued, before, collection) }
+
   conditions = conditions_of(collection.examples)
   standing = collection.standing()
   var found = List<Statement>()
@@ -56,8 +124,13 @@ fn first_rescues(collection: Collection, before: Collection) -> List<Statement> 
   found
 }
 
-fn admit(edit collection: Collection, statement: Statement) {
+fn admit(edit collection: Collection, statements: [Statement]) {
   claim collection.only_adds_conjectures_to(old collection)
+  claim collection.conjectures
+    == old collection.conjectures
+      + statements.map(statement => Conjecture { statement, counterexample: none })
 
-  if not collection.propose(statement) { panic("the search only offers new statements that fit") }
+  for statement in statements {
+    if not collection.propose(statement) { panic("the search only offers new statements that fit") }
+  }
 }

@@ -7,10 +7,19 @@ pub const max_length = 5
 // `by_length[n]` has the formulas of length n. The list is complete unless the budget ran out.
 pub data Candidates { by_length: List<List<Formula>>, count: Int, is_complete: Bool }
 
+pub spec fn Candidates.total(self) -> Int { @by_length.sum(formulas => formulas.size) }
+
+pub spec fn Candidates.has(self, formula: Formula) -> Bool {
+  any formulas in @by_length { formulas.has(formula) }
+}
+
 data BudgetSpent {}
 
 // Returns at most `budget` formulas in these properties, shortest first.
 pub fn list(properties: [Text], budget: Size) -> Candidates {
+  claim result.count == result.total()
+  claim if result.is_complete { result.count <= budget } else { result.count == budget }
+
   var by_length: List<List<Formula>> = [[]], count = 0, is_complete = true
   for length in 1..=max_length {
     var formulas = List<Formula>()

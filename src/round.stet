@@ -53,6 +53,12 @@ pub fn conjecture(
       or rescues_fallen(collection.conjectures[at].statement, before, old collection)
   }
 
+  // There's one search, of no more formulas than the budget allows, and the effort counts them.
+  claim find_bounds.calls.size == 1
+  claim before find_bounds(candidates: offered) { offered.total() <= budget }
+  claim any find_bounds(candidates: offered) returned _ { result.tried == offered.total() }
+  claim result.is_complete or result.tried == budget
+
   admit(edit collection, first_rescues(collection, before))
 
   properties = properties_of(collection.examples).filter(name => not without.has(name))

@@ -31,6 +31,10 @@ type Findings { standing: [Statement], found: List<Statement>, frontier: Frontie
   claim @frontier.recorded == @standing + @found
   claim each_is_sharper(@found, @standing, @frontier.examples)
 
+spec fn is_rescue(statement: Statement, refuted: [Statement]) -> Bool {
+  any broken in refuted { statement.is_case_of(broken) }
+}
+
 // Returns new bounds on the targets. Each is sharper somewhere than the standing statements and the
 // new ones before it, so that a short formula is preferred to a long one that does no better.
 pub fn find_bounds(
@@ -42,19 +46,32 @@ pub fn find_bounds(
 ) -> List<Statement> {
   claim each_is_sharper(result, standing, examples)
 
+  // Only rescues are outside the budget.
+  claim every statement in result {
+    candidates.has(statement.bound) or is_rescue(statement, refuted)
+  }
+
   var findings = Findings.new(examples, standing)
 
   // A label that has only just arrived may rescue a statement that was refuted long ago.
   conditions = conditions_of(examples)
   for rescued in parallel.map(refuted, broken => rescues(broken, conditions, examples)) {
+    invariant every one in findings.found { is_rescue(one, refuted) }
+
     findings.keep_sharper(rescued)
   }
 
   survey = Survey.new(examples, conditions)
   for length, formulas in candidates.by_length {
+    invariant every one in findings.found { candidates.has(one.bound) or is_rescue(one, refuted) }
+
     goals = goals_for(targets, examples, findings.frontier)
     leads = parallel.map(formulas, formula => survey.leads_from(formula, length, goals))
-    findings.keep_sharper(best_first(leads.join([])))
+    prove every group in leads {
+      every lead in group { formulas.has(lead.statement.bound) }
+    }
+
+    findings.keep_sharper(best_first(leads.flat_map(group => group)))
   }
 
   findings.unbeaten()
@@ -62,6 +79,10 @@ pub fn find_bounds(
 
 // Of two arrangements of one inequality, the upper bound is the usual way to write it.
 fn best_first(take leads: List<Lead>) -> List<Statement> {
+  claim every statement in result {
+    any lead in old leads { lead.statement == statement }
+  }
+
   leads.sort_by(
     lead => (
       lead.statement.conditions.size,
@@ -74,6 +95,7 @@ fn best_first(take leads: List<Lead>) -> List<Statement> {
 
 fn Findings.new(examples: Examples, standing: [Statement]) -> Findings {
   claim identical(result.frontier.examples, examples) and result.standing == standing
+  claim result.found.is_empty()
 
   var frontier = Frontier.new(examples)
   for at, statement in standing {
@@ -87,6 +109,7 @@ fn Findings.new(examples: Examples, standing: [Statement]) -> Findings {
 
 fn Findings.keep_sharper(edit self, statements: [Statement]) {
   claim identical(@frontier.examples, old @frontier.examples) and @standing == old @standing
+  claim every one in @found { (old @found).has(one) or statements.has(one) }
 
   for statement in statements {
     if not @frontier.is_improved_by(statement) { continue }
@@ -99,6 +122,7 @@ fn Findings.keep_sharper(edit self, statements: [Statement]) {
 // Leaves out the bounds that later ones have beaten on every example.
 fn Findings.unbeaten(self) -> List<Statement> {
   claim each_is_sharper(result, @standing, @frontier.examples)
+  claim every one in result { @found.has(one) }
 
   var kept = List<Statement>()
   for at, statement in @found {
@@ -146,6 +170,8 @@ fn column_of(formula: Formula, examples: Examples) -> Column {
 
 // The formula is worked out once for all of the goals, since that takes most of the time.
 fn Survey.leads_from(self, formula: Formula, length: Int, goals: [Goal]) -> List<Lead> {
+  claim every lead in result { lead.statement.bound == formula }
+
   bounds = column_of(formula, @examples)
   var leads = List<Lead>()
   for goal in goals {

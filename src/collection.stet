@@ -128,6 +128,22 @@ pub spec fn Collection.only_adds_conjectures_to(self, earlier: Collection) -> Bo
     and every at, was in earlier.conjectures { @conjectures[at] == was }
 }
 
+// True if every earlier conjecture has its number still, and a refuted one has its counterexample,
+// unless that example was corrected and no longer breaks it.
+pub spec fn Collection.remembers(
+  self,
+  earlier: Collection,
+  was_corrected: fn(Text) -> Bool,
+) -> Bool {
+  every at, was in earlier.conjectures {
+    @conjectures.get(at) is some(now)
+      and now.statement == was.statement
+      and if was.counterexample is some(name) {
+        now.counterexample == name or (was_corrected(name) and not was.agrees_with(@examples))
+      }
+  }
+}
+
 pub fn Collection.standing(self) -> List<Statement> {
   claim every one in @conjectures { result.has(one.statement) or not one.is_standing() }
 

@@ -7,13 +7,14 @@ import ./example { properties_of }
 import ./news
 import ./report
 import ./round
-import ./rows { MergeError, Rows }
+import ./rows { MergeError, Rows, is_addition, is_correction }
 import ./sheet
 import ./spelling { normalized }
 import ./store
 
-// Nothing is written but the collection.
+// Nothing is written but the collection, and only by `run`, whose claims say what may be saved.
 claim never uses files except [files.read, store.update]
+claim never uses store.update except [run]
 
 // Keeps computed examples, and the inequalities that fit them all.
 data Options {
@@ -43,6 +44,31 @@ data NoSuchProperty { name: Text }
 data NotUtf8 {}
 
 fn run(path: Path, command: Command) -> Text {
+  // What's saved is what was loaded, with just the change that the command asks for.
+  claim before store.to_file(now) {
+    last store.from_file returned was and match command {
+      :add(_, _) => last sheet.parse returned rows
+        and is_addition(now.examples, was.examples, rows)
+        and now.remembers(was, _ => false)
+      :correct(_, _) => last sheet.parse returned rows
+        and is_correction(now.examples, was.examples, rows)
+        and now.remembers(was, name => rows.has(name))
+      else => identical(now.examples, was.examples) and now.remembers(was, _ => false)
+    }
+  }
+
+  // A change is only reported once it's saved, and the other commands save nothing.
+  claim if command is :add(_, _) | :correct(_, _) | :search(_) {
+    fails or store.update(path: path) returned _
+  } else {
+    store.update never called
+  }
+
+  // The search gets the budget that was asked for.
+  claim before round.conjecture(budget: allowed) {
+    command is :add(_, search) | :correct(_, search) | :search(search) and allowed == search.budget
+  }
+
   match command {
     :add(file, search) => {
       rows = read_rows(file)

@@ -15,14 +15,30 @@ pub fn load(path: Path) -> Collection { decode(io.read(path)) }
 // Changes the saved collection, or starts one, while other runs wait. Returns the change's report
 // once it's saved. A change that fails saves nothing.
 pub fn update<E>(path: Path, change: readonly fn(edit Collection) -> Text fails E) -> Text {
+  // The file is only written by one `io.update`, which is whole or nothing, and takes turns.
+  claim never uses files except [files.read, io.update]
+  claim io.update.calls.size <= 1
+  claim if succeeds { io.update(path: path) returned _ }
+
   var report = ""
   io.update(path, contents => {
-    var collection = if contents is some(saved) { decode(saved) } else { Collection.new() }
+    claim if succeeds { last to_file returned saved and result == saved }
+    claim before from_file(read) { read == contents }
+
+    var collection = from_file(contents)
     report = change(edit collection)
-    encode(Saved { examples: collection.examples, conjectures: collection.conjectures })
+    to_file(collection)
   })
 
   report
+}
+
+fn from_file(contents: [u8]?) -> Collection {
+  if contents is some(saved) { decode(saved) } else { Collection.new() }
+}
+
+fn to_file(collection: Collection) -> List<u8> {
+  encode(Saved { examples: collection.examples, conjectures: collection.conjectures })
 }
 
 fn encode(saved: Saved) -> List<u8> {

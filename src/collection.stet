@@ -24,6 +24,19 @@ pub spec fn Conjecture.agrees_with(self, examples: Examples) -> Bool {
   }
 }
 
+// The order of the examples and of their values doesn't matter.
+pub proof fn Conjecture.agrees_with_equal(self, examples: Examples, same: Examples) {
+  require @agrees_with(examples) and same == examples
+  claim @agrees_with(same)
+
+  prove every name, example in same {
+    @statement.is_broken_by(example) == @statement.is_broken_by(examples[name])
+  } by {
+    @statement.stays_broken(example, examples[name])
+    @statement.stays_broken(examples[name], example)
+  }
+}
+
 // A refuted statement can't be standing under another number.
 pub proof fn Collection.refuted_is_not_standing(self) {
   claim every refuted in @conjectures {
@@ -43,6 +56,9 @@ pub fn Collection.restore(
   take conjectures: List<Conjecture>,
 ) -> Collection? {
   claim (result is not none) == every saved in old conjectures { saved.agrees_with(old examples) }
+  claim if result is some(restored) {
+    identical(restored.examples, old examples) and restored.conjectures == old conjectures
+  }
 
   for saved in conjectures {
     if saved.retested(examples).counterexample != saved.counterexample { return none }

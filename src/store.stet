@@ -38,10 +38,21 @@ fn from_file(contents: [u8]?) -> Collection {
 }
 
 fn to_file(collection: Collection) -> List<u8> {
-  encode(Saved { examples: collection.examples, conjectures: collection.conjectures })
+  // The next run finds what this one saved.
+  claim from_file(result) == collection
+
+  contents = encode(Saved { examples: collection.examples, conjectures: collection.conjectures })
+  spec read_back = bytes.try_decode<Saved>(contents)?.examples else collection.examples
+  prove every one in collection.conjectures { one.agrees_with(read_back) } by {
+    one.agrees_with_equal(collection.examples, read_back)
+  }
+
+  contents
 }
 
 fn encode(saved: Saved) -> List<u8> {
+  claim bytes.try_decode<Saved>(result) == saved
+
   var contents = List<u8>()
   bytes.encode_deep_to(saved, edit contents) catch TooDeep(_) {
     panic("a formula is short, or was read from this format")

@@ -90,6 +90,14 @@ pub fn Formula.mentions(self, property: Str) -> Bool {
   }
 }
 
+pub proof fn Formula.ignores_unmentioned(self, one: Example, other: Example) {
+  require every column: Text {
+    if @mentions(column) { one.values.get(column) == other.values.get(column) }
+  }
+
+  claim @exact(one) == @exact(other)
+}
+
 // Learning more about an example can't change a value that a formula already had there.
 pub proof fn Formula.keeps_value(self, earlier: Example, later: Example) {
   require later.extends(earlier)

@@ -92,6 +92,11 @@ fn rescued_by(statement: Statement, collection: Collection) -> Int? {
 }
 
 pub fn equality_cases(statement: Statement, examples: Examples) -> List<Text> {
+  claim every name: Text {
+    result.has(name)
+      == (examples.get(name) is some(example) and statement.exact_verdict(example) is :equal)
+  }
+
   examples.filter_map((name, example) => if statement.verdict(example) is :equal {
     name
   } else {

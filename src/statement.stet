@@ -92,6 +92,12 @@ pub fn Statement.with_condition(self, condition: Condition) -> Statement {
 
 // True if this is the other's inequality, with all of its conditions and perhaps more.
 pub fn Statement.is_case_of(self, other: Statement) -> Bool {
+  claim every example: Example {
+    if result and @exact_verdict(example) is not :does_not_apply {
+      @exact_verdict(example) == other.exact_verdict(example)
+    }
+  }
+
   @target == other.target
     and @direction == other.direction
     and @bound == other.bound
@@ -108,6 +114,17 @@ pub fn Statement.mentions(self, column: Str) -> Bool {
 pub proof fn Statement.ignores_missing(self, example: Example, column: Text) {
   require not example.values.has(column)
   claim if @mentions(column) { @verdict(example) is :does_not_apply }
+}
+
+// `mentions` overlooks no column that a verdict depends on.
+pub proof fn Statement.ignores_unmentioned(self, one: Example, other: Example) {
+  require every column: Text {
+    if @mentions(column) { one.values.get(column) == other.values.get(column) }
+  }
+
+  claim @exact_verdict(one) == @exact_verdict(other)
+
+  @bound.ignores_unmentioned(one, other)
 }
 
 // Learning more about a counterexample can't stop it from being one.

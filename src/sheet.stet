@@ -40,6 +40,12 @@ pub fn parse(text: Str) -> Rows {
 }
 
 fn parse_rows(text: Str) -> Rows {
+  // The text is read to its end. Every read but the headings' and the last gives `add_row` a row.
+  claim if succeeds { last csv.Reader.next returned false }
+  claim if succeeds {
+    add_row.calls.size == csv.Reader.next.calls.size - 2 and add_row never failed
+  }
+
   var reader = csv.named_reader(text, separator_of(text))
   reader.rename_columns(heading => normalized(heading))
   var rows = Rows()
@@ -66,6 +72,28 @@ fn separator_of(text: Str) -> csv.Separator {
 }
 
 fn add_row(edit rows: Rows, headings: [Text], cells: [Text]) {
+  require headings.size == cells.size
+  claim every name, row in old rows { rows.get(name) == row }
+
+  // A row that isn't blank is kept, with all of its cells.
+  claim every at in 0..cells.size {
+    if succeeds and not cells[at].is_empty() {
+      rows.get(cells[0]) is some(row) and (at == 0 or row.has(headings[at]))
+    }
+  }
+
+  // Each of its entries is what a cell under that heading says.
+  claim if succeeds and cells.any(cell => not cell.is_empty()) {
+    every column, value in rows[cells[0]] {
+      any at in 1..cells.size {
+        headings[at] == column
+          and not cells[at].is_empty()
+          and parse_cell(column, cells[at]) returns read
+          and read == value
+      }
+    }
+  }
+
   if cells.all(cell => cell.is_empty()) { return }
   name = cells[0]
   if name.is_empty() { fail Problem.no_name }
@@ -87,6 +115,8 @@ fn check_printable(name: Str) {
 }
 
 fn parse_cell(column: Str, cell: Str) -> Value? {
+  claim if cell is "?" | "؟" { succeeds and result is none }
+
   match cell.lower_ascii() {
     "?" | "؟" => none
     "yes" | "true" | "بله" | "بلی" | "آری" => :label(true)

@@ -51,3 +51,32 @@ test "written examples read back" {
   examples = each("K(2,3): dim=-3 cm=yes; B: cm=no; C:", "A: name=1")
   expect parse(write(examples_of(examples))) == rows_of(examples)
 }
+
+table Cell | typed: Str | means: Str? {
+  blank    | " "        | none
+  unknown  | "?"        | "?"
+  puzzled  | "؟"        | "?"
+  zero     | "0"        | "0"
+  negative | "−۱۲"      | "-12"
+  yes      | "TRUE"     | "yes"
+  no       | "نه"       | "no"
+}
+
+test "each cell lands in its own row and column" (cells: List<Cell>) {
+  width = each(1, 7, 40)
+  var text = "name" + List.filled_by(width, at => ",c{at}").join("")
+  var expected = List<Text>()
+  for number in 0..12 {
+    text += "\nR{number}"
+    var meant: Text = "R{number}:"
+    for at in 0..width {
+      cell = (cells + Cell.all)[(number * width + at) % (cells.size + Cell.all.size)]
+      text += ",{cell.typed}"
+      if cell.means is some(value) { meant += " c{at}={value}" }
+    }
+
+    expected.push(meant)
+  }
+
+  expect parse(text) == rows_of(expected.join(";"))
+}

@@ -1,4 +1,5 @@
 import big { Integer }
+import random
 import ./example { Value }
 import ./formula { Formula }
 import ./helpers { depth_at_least_dim, rows_of }
@@ -80,22 +81,9 @@ fn model_is_sharper(statement: Statement, rivals: [Statement], model: Map<Text, 
   })
 }
 
-type Name = p | q | r | s
-type Small = Int where -3 <= it <= 6
-data Step { name: Name, a: Small?, b: Small?, c: Small?, x: Bool?, y: Bool?, corrects: Bool }
-
-// Takes the step in both the collection and the model. An addition only fills gaps.
-fn take_step(edit collection: Collection, edit model: Map<Text, Facts>, step: Step) {
-  corrects = step.corrects and model.has(step.name.name)
-  edit facts = model.get_or_insert(step.name.name, Facts())
-  cells: List<(Str, Int?)> = [
-    ("a", step.a),
-    ("b", step.b),
-    ("c", step.c),
-    ("x", step.x.map(yes => Int(yes))),
-    ("y", step.y.map(yes => Int(yes))),
-  ]
-
+// Takes the cells into the model, and returns them as a row. An addition only fills gaps.
+fn row_for(edit model: Map<Text, Facts>, name: Str, cells: [(Str, Int?)], corrects: Bool) -> Row {
+  edit facts = model.get_or_insert(name, Facts())
   var row = Row()
   for (column, cell) in cells {
     if facts.has(column) and not corrects { continue }
@@ -105,61 +93,137 @@ fn take_step(edit collection: Collection, edit model: Map<Text, Facts>, step: St
     })
   }
 
-  var rows = Rows()
-  rows[step.name.name] = row
-  if corrects { collection.correct(rows) } else { collection.add(rows) }
+  row
 }
 
+type Name = p | q | r | s
+type Small = Int where -3 <= it <= 6
+data Step { name: Name, a: Small?, b: Small?, c: Small?, x: Bool?, y: Bool?, corrects: Bool }
 type Steps = List<Step> where it.size <= 12
 
 test "every run keeps the rules, as a plain model judges them" (steps: Steps, budget: u8) {
   var collection = Collection.new(), model = Map<Text, Facts>()
   for step in steps {
+    cells: List<(Str, Int?)> = [
+      ("a", step.a),
+      ("b", step.b),
+      ("c", step.c),
+      ("x", step.x.map(yes => Int(yes))),
+      ("y", step.y.map(yes => Int(yes))),
+    ]
+
+    corrects = step.corrects and model.has(step.name.name)
+    var rows = Rows()
+    rows[step.name.name] = row_for(edit model, step.name.name, cells, corrects)
     before = collection
-    take_step(edit collection, edit model, step)
-    first_found = collection.conjectures.size + first_rescues(collection, before).size
-    expect conjecture(edit collection, before, budget).tried <= budget
-
-    for now in collection.conjectures {
-      if now.counterexample is some(name) {
-        expect model_breaks(now.statement, model[name])
-      } else {
-        expect not model.any((_, facts) => model_breaks(now.statement, facts))
-      }
-    }
-
-    for at, was in before.conjectures {
-      if was.counterexample is some(name) and model_breaks(was.statement, model[name]) {
-        expect collection.conjectures[at] == was
-      }
-    }
-
-    for at in first_found..collection.conjectures.size {
-      found = collection.conjectures[at].statement
-      earlier =
-        collection.conjectures[..at].filter(one => one.is_standing()).map(one => one.statement)
-      expect ["a", "b", "c"].any(property => {
-        sign = model_sign(found, property)
-        rivals = earlier.filter(rival => model_sign(rival, property) == sign)
-        sign != 0 and model_is_sharper(found, rivals, model)
-      })
-    }
-
-    expect_nothing_missed(collection, model, budget)
-    settled = collection
-    _ = conjecture(edit collection, settled, budget)
-    expect collection == settled
+    if corrects { collection.correct(rows) } else { collection.add(rows) }
+    check_round(edit collection, before, model, budget, without: [])
   }
 }
 
-// No formula within the budget both fits, and is sharper somewhere than all that stands.
-fn expect_nothing_missed(collection: Collection, model: Map<Text, Facts>, budget: Size) {
-  properties = properties_of(collection.examples)
+const property_names: List<Str> = ["a", "b", "c", "d", "e", "f"]
+
+// Some properties are tied to others and to the labels, so that there's something to find.
+fn drawn_cells(edit rng: random.Rng, spread: Int) -> List<(Str, Int?)> {
+  a = rng.below(spread) - 2
+  b = rng.below(spread)
+  c = a + rng.below(3)
+  values = [a, b, c, a + b, rng.below(spread) * b, rng.below(3), Int(a == c), Int(b > c)]
+  var cells = List<(Str, Int?)>()
+  for at, column in property_names + ["x", "y"] {
+    cells.push((column, if rng.below(8) == 0 { none } else { values[at] }))
+  }
+
+  cells
+}
+
+test "the rules hold with more examples, larger budgets and properties left out" (seed: u32) {
+  set_time_limit(120s)
+  var rng = random.new(seed), collection = Collection.new(), model = Map<Text, Facts>()
+  for run, corrects in [false, false, true, false, true, false] {
+    var rows = Rows()
+    for _ in 0..12 {
+      name = "E{rng.below(12 * (run + 1))}"
+      if rows.has(name) or (corrects and not model.has(name)) { continue }
+      rows[name] = row_for(edit model, name, drawn_cells(edit rng, 6 + 3 * run), corrects)
+    }
+
+    before = collection
+    if corrects { collection.correct(rows) } else { collection.add(rows) }
+    without: List<Text> = property_names.filter(_ => rng.below(5) == 0).map(name => "{name}")
+    check_round(edit collection, before, model, [20, 300, 1000, 20_000][rng.below(4)], without)
+  }
+}
+
+// Runs a round, and judges what it leaves by the model.
+fn check_round(
+  edit collection: Collection,
+  before: Collection,
+  model: Map<Text, Facts>,
+  budget: Size,
+  without: [Text],
+) {
+  first_found = collection.conjectures.size + first_rescues(collection, before).size
+  properties = property_names
+    .filter(name => not without.has(name) and model.any((_, facts) => facts.has(name)))
+    .map(name => "{name}")
   formulas = candidates.list(properties, budget).by_length.join([])
+  expect conjecture(edit collection, before, budget, without).tried == formulas.size
+  expect formulas.size <= budget
+
+  for now in collection.conjectures {
+    if now.counterexample is some(name) {
+      expect model_breaks(now.statement, model[name])
+    } else {
+      expect not model.any((_, facts) => model_breaks(now.statement, facts))
+    }
+  }
+
+  for at, was in before.conjectures {
+    if was.counterexample is some(name) and model_breaks(was.statement, model[name]) {
+      expect collection.conjectures[at] == was
+    }
+  }
+
+  for at in first_found..collection.conjectures.size {
+    found = collection.conjectures[at].statement
+    expect not model_names_any(found, without)
+    earlier = model_rivals(collection.conjectures[..at], without)
+    expect properties.any(property => {
+      sign = model_sign(found, property)
+      rivals = earlier.filter(rival => model_sign(rival, property) == sign)
+      sign != 0 and model_is_sharper(found, rivals, model)
+    })
+  }
+
+  expect_nothing_missed(model_rivals(collection.conjectures, without), model, properties, formulas)
+  settled = collection
+  _ = conjecture(edit collection, settled, budget, without)
+  expect collection == settled
+}
+
+// Goes by the printed text, in which a property's one-letter name is a word of its own.
+fn model_names_any(statement: Statement, properties: [Text]) -> Bool {
+  statement.text().split_in(ascii_set(" (),^")).any(word => properties.has(word))
+}
+
+fn model_rivals(conjectures: [Conjecture], without: [Text]) -> List<Statement> {
+  conjectures
+    .filter(one => one.counterexample is none and not model_names_any(one.statement, without))
+    .map(one => one.statement)
+}
+
+// No formula within the budget both fits, and is sharper somewhere than all that stands.
+fn expect_nothing_missed(
+  standing: [Statement],
+  model: Map<Text, Facts>,
+  properties: [Text],
+  formulas: [Formula],
+) {
   for target in properties {
     for direction in Direction.all {
       sign = if direction is :at_most { 1 } else { -1 }
-      rivals = collection.standing().filter(rival => model_sign(rival, target) == sign)
+      rivals = standing.filter(rival => model_sign(rival, target) == sign)
       for bound in formulas {
         if bound.mentions(target) { continue }
         if direction is :at_most and bound is :binary(:least, _, _) { continue }

@@ -28,7 +28,7 @@
   column that would hold both numbers and labels.
 - Cells are separated by whichever of a comma, a semicolon or a tab comes first in the file.
 - Case matters in names. They're saved with Latin digits, with Persian ی and ک for the Arabic
-  letters, and without direction marks or surrounding spaces.
+  letters, with accents joined to their letters, and without direction marks or surrounding spaces.
 - A column whose name could be misread as a formula, such as a-invariant, is printed in quotes. An
   invisible left-to-right mark follows each Persian name in a report.
 - A conjecture keeps its number for good, even when it's refuted or stands again. Its rescues go on

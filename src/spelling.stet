@@ -4,11 +4,13 @@ import unicode
 // Returns one spelling for texts that differ only by the keyboard that typed them. Case is kept,
 // since delta and Delta are different properties.
 pub fn normalized(text: Str) -> Text {
-  var plain = ""
-  for character in unicode.nfc(text).chars {
-    if not is_direction_mark(character) { plain.push_char(standard_form(character)) }
+  // The marks go first, since one can stand between a letter and its accent.
+  var unmarked = "", plain = ""
+  for character in text.chars {
+    if not is_direction_mark(character) { unmarked.push_char(character) }
   }
 
+  for character in unicode.nfc(unmarked).chars { plain.push_char(standard_form(character)) }
   unicode.trim(plain)
 }
 

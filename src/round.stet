@@ -94,7 +94,6 @@ proof fn progress_when_admitted(
   } by {
     done = at - earlier.conjectures.size
     fewer = rivals_among(now.conjectures[..at], without)
-    prove now.conjectures[at].statement == found[done]
     prove now.conjectures[..at]
       == earlier.conjectures
         + found[..done].map(statement => Conjecture { statement, counterexample: none })

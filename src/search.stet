@@ -5,7 +5,7 @@ import ./example { Examples }
 import ./formula { Formula }
 import ./frontier { Column, Frontier, is_sharper }
 import ./rescue { conditions_of, rescues }
-import ./sharpness { Side, each_is_sharper, sharper_than_fewer, sharper_when_joined }
+import ./sharpness { Side, each_is_sharper, sharper_than_fewer }
 import ./statement { Condition, Direction, Statement }
 
 // Nearly any long formula fits some small class of examples by chance, so a formula that never
@@ -98,11 +98,7 @@ fn Findings.new(examples: Examples, standing: [Statement]) -> Findings {
   claim result.found.is_empty()
 
   var frontier = Frontier.new(examples)
-  for at, statement in standing {
-    invariant identical(frontier.examples, examples) and frontier.recorded == standing[..at]
-
-    frontier.record(statement)
-  }
+  for statement in standing { frontier.record(statement) }
 
   Findings { standing, found: [], frontier }
 }
@@ -113,7 +109,6 @@ fn Findings.keep_sharper(edit self, statements: [Statement]) {
 
   for statement in statements {
     if not @frontier.is_improved_by(statement) { continue }
-    proof sharper_when_joined(@found, [statement], @standing, @frontier.examples)
     @frontier.record(statement)
     @found.push(statement)
   }
@@ -127,7 +122,6 @@ fn Findings.unbeaten(self) -> List<Statement> {
   var kept = List<Statement>()
   for at, statement in @found {
     invariant every one in kept { @found[..at].has(one) }
-    invariant each_is_sharper(kept, @standing, @frontier.examples)
 
     if @frontier.beats_everywhere(statement) { continue }
     proof sharper_than_fewer(
@@ -136,7 +130,6 @@ fn Findings.unbeaten(self) -> List<Statement> {
       @standing + kept,
       @frontier.examples,
     )
-    proof sharper_when_joined(kept, [statement], @standing, @frontier.examples)
     kept.push(statement)
   }
 

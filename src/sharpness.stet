@@ -65,14 +65,3 @@ pub proof fn sharper_than_fewer(
   require every rival in fewer { rivals.has(rival) }
   claim is_sharper_somewhere(statement, fewer, examples)
 }
-
-pub proof fn sharper_when_joined(
-  first: [Statement],
-  second: [Statement],
-  standing: [Statement],
-  examples: Examples,
-) {
-  require each_is_sharper(first, standing, examples)
-  require each_is_sharper(second, standing + first, examples)
-  claim each_is_sharper(first + second, standing, examples)
-}

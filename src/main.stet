@@ -94,6 +94,10 @@ fn run(path: Path, command: Command) -> Text {
 }
 
 fn read_rows(file: cli.FileOrDash) -> Rows {
+  claim before sheet.parse(text) {
+    last io.Reader.read_all returned whole and text.bytes == whole
+  }
+
   contents = io.reader_or_stdin(file.path()).read_all()
   sheet.parse(contents.utf8() else fail NotUtf8 {})
 }

@@ -34,6 +34,10 @@ pub SheetError is Shown {
 }
 
 pub fn parse(text: Str) -> Rows {
+  claim if succeeds {
+    last parse_rows(read) returned rows and read == text and identical(rows, result)
+  }
+
   parse_rows(text) catch csv.ParseError(e) {
     fail SheetError { line: e.line, problem: :not_csv(e.kind) }
   }
@@ -46,6 +50,12 @@ fn parse_rows(text: Str) -> Rows {
     add_row.calls.size == csv.Reader.next.calls.size - 2 and add_row never failed
   }
 
+  claim if succeeds {
+    every add_row(_, _, cells) returned _ {
+      cells.all(cell => cell.is_empty()) or result.has(cells[0])
+    }
+  }
+
   var reader = csv.named_reader(text, separator_of(text))
   reader.rename_columns(heading => normalized(heading))
   var rows = Rows()
@@ -53,6 +63,10 @@ fn parse_rows(text: Str) -> Rows {
     if reader.names.size < 2 { fail Problem.no_headings }
     for heading in reader.names { check_printable(heading) }
     while reader.next() {
+      invariant every add_row(_, _, cells) returned _ {
+        cells.all(cell => cell.is_empty()) or rows.has(cells[0])
+      }
+
       add_row(edit rows, reader.names, reader.row.map(cell => normalized(cell)))
     }
   } catch Problem(problem) {

@@ -167,3 +167,11 @@ test "two commands at once act as if one ran after the other" (one: Concurrent, 
 test "whatever fails, the collection is the old one or the new one" with scenarios {
   with_collection(() => check_all_or_nothing("add second.csv"))
 }
+
+test "a correction, a search and a first run are saved whole or not at all too" with scenarios {
+  command = each("correct lower.csv", "search", "-c fresh add first.csv")
+  with_collection(() => {
+    write_file("lower.csv", "name,depth\nplane,1\nspace,?\n")
+    check_all_or_nothing(command)
+  })
+}

@@ -69,6 +69,11 @@ fn run(path: Path, command: Command) -> Text {
     command is :add(_, search) | :correct(_, search) | :search(search) and allowed == search.budget
   }
 
+  // A conjecture has just fallen only if it stood in the collection that was loaded.
+  claim before round.conjecture(before: earlier) {
+    last store.from_file returned was and earlier.conjectures == was.conjectures
+  }
+
   match command {
     :add(file, search) => {
       rows = read_rows(file)

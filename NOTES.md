@@ -15,11 +15,13 @@
 2. A missing number or label counts neither for nor against a conjecture.
 3. A refuted conjecture names a saved example that really breaks it.
 4. It keeps that counterexample, and never stands again, unless we correct that example.
-5. Adding rows never changes or loses a value that we saved.
+5. Adding rows takes in all of them, and never changes, loses or invents a value.
 6. A bound that the search proposes is sharper, on some example, than those that we had. The first
    rescue of a conjecture that has just fallen needn't be, and a run with `--without` doesn't compare
    with the bounds that mention what it leaves out.
 7. A run is saved whole or not at all, even if the power fails or a colleague runs at the same time.
+8. A correction stores the values given, and keeps all the others.
+9. A search tries no more formulas than `--budget` allows, apart from rescues.
 
 ## Other rules
 - `add` refuses a value that differs from the saved one, and `correct` refuses an unknown example.

@@ -82,6 +82,16 @@ test "neither a search nor a correction brings back what's still broken" with sc
   })
 }
 
+test "a refuted bound doesn't return with a property that makes no difference" with scenarios {
+  with_collection(() => {
+    rows = "name,a,x\nA,-5,0\nB,7,0\nC,-3,9\nD,0,4\n"
+    expect run_command("-c ax add -", input: rows).stdout.contains("(1)   x >= 0\n")
+    printed = run_command("-c ax add -", input: "name,a,x\nE,,-1\n").stdout
+    expect printed.contains("Refuted\n(1)   x >= 0\n")
+    expect not printed.contains("x >= min(a^2, 0)")
+  })
+}
+
 test "a label that arrives later rescues an old conjecture" with scenarios {
   with_collection(() => {
     expect not run_command("add -", input: "name,depth,dim\nX,1,2\n").stdout.contains("rescues")

@@ -92,12 +92,18 @@ fn can_join(operation: Binary, left: Formula, right: Formula) -> Bool {
     :times => right is not :constant(_) | :binary(:times, _, _)
       and not is_doubled(left)
       and last_factor(left) < right.text()
+    // min(b^2, 0) is just 0, and could bring back a refuted `a >= 0` whose counterexample lacks b.
+    :least | :greatest if right is :constant(0) => not is_never_negative(left)
     :least | :greatest => right is :constant(_) or left.text() < right.text()
   }
 }
 
 // A min or a max is only ever outermost, where the search can tell which side it may bound.
 fn is_extremum(formula: Formula) -> Bool { formula is :binary(:least | :greatest, _, _) }
+
+fn is_never_negative(formula: Formula) -> Bool {
+  formula is :unary(:square, _) | :unary(_, :unary(:square, _))
+}
 
 fn is_doubled(formula: Formula) -> Bool { formula is :binary(:times, :constant(_), _) }
 

@@ -39,7 +39,9 @@
   rearranged. A multiple is different: `m <= floor(n / 2)` and `n >= 2 * m` may both stand.
 - A bound that a run finds, and then beats on every example, is never reported.
 - No formula uses a property twice, or one that makes no difference, as in `min(a^2, 0)`.
-- A `max` is only an upper bound, and a `min` only a lower one.
+- Constants aren't combined, as in `a + 1 + 2` or `0 - 1`. A rounding or a square is never inside
+  another, apart from half of a property's square.
+- A `max` or a `min` is always outermost. A `max` is only an upper bound, and a `min` a lower one.
 - Each search starts again from the shortest formulas, and takes properties in order of name.
 - A condition asks for a label to be yes or no, and a conjecture has at most two. A new condition has
   to be known to be false for some counterexample, and true for some example that fits.

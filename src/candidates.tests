@@ -57,17 +57,82 @@ fn with_value(take example: Example, name: Str, n: Int) -> Example {
   example
 }
 
-fn depends_on(formula: Formula, name: Str, examples: [Example]) -> Bool {
-  examples.any(one => formula.evaluate(one) != formula.evaluate(with_value(one, name, 0)))
+fn has_idle_property(formula: Formula, examples: [Example]) -> Bool {
+  names.any(name => {
+    formula.mentions(name)
+      and examples.all(one => formula.evaluate(one) == formula.evaluate(with_value(one, name, 0)))
+  })
 }
 
 // So two inequalities that say the same thing name the same properties, and a counterexample to one
 // can't lack a value that the other needs. Five parts have room for only three properties.
 test "a formula depends on every property that it names" {
   examples = grid()
-  idle = list(names, 10_000).by_length.join([]).filter(formula => {
-    names.any(name => formula.mentions(name) and not depends_on(formula, name, examples))
-  })
-
+  idle = list(names, 10_000).by_length.join([]).filter(one => has_idle_property(one, examples))
   expect idle.map(formula => formula.text()) == []
+}
+
+// The model builds the formulas that README.md describes, in every order and grouping.
+fn model_formulas(parts: Int) -> List<Formula> {
+  if parts == 1 {
+    return names.map(name => Formula.property(name)) + [0, 1, 2].map(n => Formula.constant(n))
+  }
+
+  var built = model_formulas(parts - 1)
+    .flat_map(operand => Unary.all.map(operation => Formula.unary(operation, operand)))
+  for left_parts in 1..parts - 1 {
+    for left in model_formulas(left_parts) {
+      for right in model_formulas(parts - 1 - left_parts) {
+        built.append(Binary.all.map(operation => Formula.binary(operation, left, right)))
+      }
+    }
+  }
+
+  built.filter(formula => model_allows(formula))
+}
+
+// Judges the outermost operation by the rules in NOTES.md, going by the printed text where it can.
+fn model_allows(formula: Formula) -> Bool {
+  text = formula.text()
+  words = text.split_in(ascii_set(" (),^")).filter(word => names.has(word))
+  roundings_and_squares = text.count("/") + text.count("^")
+  is_nested = formula is :unary(_, _) and roundings_and_squares > 1
+  not words.is_empty()
+    and Set.of(words).size == words.size
+    and text.count("min(") + text.count("max(") == Int(formula is :binary(:least | :greatest, _, _))
+    and (not is_nested or formula is :unary(:half_down | :half_up, :unary(:square, :property(_))))
+    and constants_in(formula, [:plus, :minus]) <= 1
+    and constants_in(formula, [:times]) <= 1
+}
+
+// Counts the constants among the terms of a sum, or the factors of a product.
+fn constants_in(formula: Formula, operations: [Binary]) -> Int {
+  match formula {
+    :constant(_) => 1
+    :binary(operation, left, right) if operations.has(operation) =>
+      constants_in(left, operations) + constants_in(right, operations)
+    else => 0
+  }
+}
+
+fn values_of(formula: Formula, examples: [Example]) -> List<Text> {
+  examples.map(one => (formula.evaluate(one) else panic("the grid has every value")).decimal())
+}
+
+test "every short formula is tried, in one spelling or another" {
+  examples = grid()
+  var known = Set.of(list(names, 10_000).by_length.join([]).map(one => values_of(one, examples)))
+  var missed = List<Text>()
+  for parts in 1..=5 {
+    for formula in model_formulas(parts) {
+      if has_idle_property(formula, examples) { continue }
+      if known.add(values_of(formula, examples)) { missed.push(formula.text()) }
+    }
+  }
+
+  expect missed == []
+}
+
+test "the default budget covers ten properties" {
+  expect list("a b c d e f g h i j".words().map(name => "{name}"), 20_000).is_complete
 }

@@ -83,12 +83,17 @@ fn can_apply(operation: Unary, operand: Formula) -> Bool {
 fn can_join(operation: Binary, left: Formula, right: Formula) -> Bool {
   if is_extremum(left) or is_extremum(right) or share_a_property(left, right) { return false }
   if left is :constant(n) {
-    return operation is :times and n == 2 and right is not :constant(_) and not is_doubled(right)
+    return right is not :constant(_) and match operation {
+      :minus => right is not :binary(:plus | :minus, _, _)
+      :times => n == 2 and not is_doubled(right)
+      :plus | :least | :greatest => false
+    }
   }
 
   match operation {
     :plus | :minus => right is not :constant(0) | :binary(:plus | :minus, _, _)
       and last_term_rank(left) < term_rank(operation, right)
+      and not (left is :binary(:minus, :constant(_), _) and right is :constant(_))
     :times => right is not :constant(_) | :binary(:times, _, _)
       and not is_doubled(left)
       and last_factor(left) < right.text()
@@ -118,7 +123,8 @@ fn share_a_property(formula: Formula, other: Formula) -> Bool {
   }
 }
 
-// A sum lists what it adds, then what it subtracts, and then at most one constant.
+// A sum lists what it adds, then what it subtracts, and then at most one constant. If it adds
+// nothing else, the constant comes first, as in 2 - a - b.
 fn term_rank(operation: Binary, term: Formula) -> (Int, Text) {
   if term is :constant(_) { return (2, "") }
   (if operation is :plus { 0 } else { 1 }, term.text())

@@ -34,7 +34,7 @@ test "the Auslander-Buchsbaum formula is found, and displaces the looser bounds"
 test "a bound may subtract from a constant" {
   surfaces = "S: euler=2 genus=0; T: euler=0 genus=1; U: euler=-4 genus=3; V: euler=-38 genus=20"
   expect found_in(surfaces).has("euler <= 2 - 2 * genus")
-  expect found_in("A: a=-3 dim=3; B: a=-9 dim=9; C: a=1 dim=4").has("a >= 0 - dim")
+  expect found_in("A: a=-3 dim=3; B: a=-9 dim=9; C: a=1 dim=4").has("dim >= 0 - a")
 }
 
 test "a short formula that's broken is tried with a label that explains why" {

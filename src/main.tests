@@ -127,6 +127,14 @@ test "leaving out a property uncovers the bounds that its identity hid" with sce
   })
 }
 
+test "an export can be added again, even if no example has a value yet" with scenarios {
+  with_collection(() => {
+    expect run_command("-c planned add -", input: "name,dim\nA,?\nB,\n").exit_code == 0
+    exported = run_command("-c planned export").stdout
+    expect run_command("-c copied add -", input: exported).stdout.starts_with("2 examples saved")
+  })
+}
+
 test "collections are kept apart" with scenarios {
   with_collection(() => {
     expect run_command("-c other add second.csv").exit_code == 0

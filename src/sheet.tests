@@ -1,4 +1,5 @@
-import ./helpers { examples_of, rows_of }
+import ./example { Example }
+import ./helpers { examples_of, rows_of, value_of }
 
 fn refusal(text: Str) -> Text {
   _ = parse(text) catch e { return "{e}" }
@@ -50,6 +51,34 @@ test "damaged text is read or refused, without a panic" (position: u8, inserted:
 test "written examples read back" {
   examples = each("K(2,3): dim=-3 cm=yes; B: cm=no; C:", "A: name=1")
   expect parse(write(examples_of(examples))) == rows_of(examples)
+}
+
+table Name        | typed: Str {
+  heading         | "name"
+  comma           | "K(2,3)"
+  semicolon       | "I; J"
+  quotes          | `"a"`
+  unknown         | "?"
+  digit           | "2"
+  persian         | "کوهن\u{200c}مکالی"
+  byte_order_mark | "\u{feff}A"
+}
+
+data Entry { example: Name, column: Name, number: Int? }
+
+test "every export reads back, whatever its names and however few its values" (
+  entries: List<Entry>,
+) {
+  var examples = Examples(), expected = Rows()
+  for entry in entries {
+    edit example = examples.get_or_insert(entry.example.typed, Example {})
+    edit row = expected.get_or_insert(entry.example.typed, Row())
+    number = entry.number else continue
+    example.values[entry.column.typed] = value_of("{number}")
+    row[entry.column.typed] = value_of("{number}")
+  }
+
+  expect parse(write(examples)) == expected
 }
 
 table Cell | typed: Str | means: Str? {

@@ -29,6 +29,8 @@
 - One mistake refuses the whole file. That includes a decimal such as 2.0, a name on two rows, and a
   column that would hold both numbers and labels.
 - Cells are separated by whichever of a comma, a semicolon or a tab comes first in the file.
+- A file of one column is refused, since its separator may be an unknown one. So if no example has a
+  value, `export` prints a blank second column.
 - Case matters in names. They're saved with Latin digits, with Persian ی and ک for the Arabic
   letters, with accents joined to their letters, and without direction marks or surrounding spaces.
 - A column whose name could be misread as a formula, such as a-invariant, is printed in quotes. An

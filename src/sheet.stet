@@ -142,7 +142,8 @@ fn parse_cell(column: Str, cell: Str) -> Value? {
 
 // Writes the examples in a form that `parse` reads back.
 pub fn write(examples: Examples) -> Text {
-  columns = properties_of(examples) + labels_of(examples)
+  var columns = properties_of(examples) + labels_of(examples)
+  if columns.is_empty() { columns.push("") }  // `parse` refuses a file with no separator.
   var writer = csv.Writer.for_programs(',', line_ending: :lf)
   first_heading: List<Text> = [if columns.has("name") { "" } else { "name" }]
   writer.write_row(first_heading + columns)

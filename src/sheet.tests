@@ -17,6 +17,10 @@ test "a spreadsheet's separators, byte-order mark and spare column are accepted"
   expect parse("name,|G|\nS3,6") == rows_of("S3: |G|=6")
 }
 
+test "a quoted first heading may hold another separator" {
+  expect parse("\"ring, ideal\";dim\nA;3") == rows_of("A: dim=3")
+}
+
 test "Persian digits and answers are understood" {
   expect parse("نام,بعد,كامل\nمثال ۱,\u{200e}−۱۲,بله\nB,؟,خير\n")
     == rows_of("مثال 1: بعد=-12 کامل=yes; B: بعد=? کامل=no")

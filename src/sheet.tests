@@ -85,6 +85,16 @@ test "every export reads back, whatever its names and however few its values" (
   expect parse(write(examples)) == expected
 }
 
+fn quoted(cell: Str) -> Text { "\"" + cell.replace("\"", "\"\"") + "\"" }
+
+test "what's quoted has no say in the separator" (heading: List<Name>, column: Name, name: Name) {
+  separator = each(",", ";", "\t")
+  first_heading = quoted(heading.map(piece => piece.typed).join("") + "s")
+  lines = [[first_heading, quoted(column.typed)], [quoted(name.typed), "3"]]
+  rows = parse(lines.map(cells => cells.join(separator)).join("\n"))
+  expect rows[name.typed][column.typed] == value_of("3")
+}
+
 table Cell | typed: Str | means: Str? {
   blank    | " "        | none
   unknown  | "?"        | "?"

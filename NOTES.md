@@ -28,7 +28,7 @@
   A blank cell changes nothing in either, and nor does `?` in `add`.
 - One mistake refuses the whole file. That includes a decimal such as 2.0, a name on two rows, and a
   column that would hold both numbers and labels.
-- Cells are separated by whichever of a comma, a semicolon or a tab comes first in the file.
+- Cells are separated by whichever of a comma, a semicolon or a tab comes first outside quotes.
 - A file of one column is refused, since its separator may be an unknown one. So if no example has a
   value, `export` prints a blank second column.
 - Case matters in names. They're saved with Latin digits, with Persian ی and ک for the Arabic

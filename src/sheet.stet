@@ -78,8 +78,10 @@ fn parse_rows(text: Str) -> Rows {
 
 // Whatever ends the first heading is the separator. Counting would be misled by K(2,3) or |G|.
 fn separator_of(text: Str) -> csv.Separator {
+  var is_quoted = false
   for byte in text.bytes {
-    if byte is ',' | ';' | '\t' { return byte }
+    if byte == '"' { is_quoted = not is_quoted }
+    if not is_quoted and byte is ',' | ';' | '\t' { return byte }
   }
 
   ','

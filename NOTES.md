@@ -9,6 +9,17 @@
   widest rescue regardless, unless that already stands. Any other rescue has to be sharper somewhere.
 - Should a run limit how many bounds it keeps? It doesn't, so hundreds of examples with unrelated
   properties can give over a thousand. Reports put those with the most equality cases first.
+- Should a refutation rule out stronger bounds too? If the counterexample to `x <= b` lacks c, then
+  `x <= b - c^2` still stands, though no value of c could save it. A missing value never counts.
+- Should a file without headings be refused? Its first example is taken for them, and isn't saved. The
+  only sign is a line such as "New properties: 2, 3". Headings such as `name,0,1,2` may be meant.
+- Should an example or a column be removable? Values can be erased, but the name of an example stays,
+  and conjectures about an erased column stand, even those that were refuted, and "fit 0 examples".
+- Should `correct` report more? It lists only the saved values that it changed. A gap that it fills
+  isn't listed, and `?` under a misspelled heading erases nothing, without a warning.
+- Should the file have a checksum? Without one, a damaged byte can change a saved value unnoticed.
+- Should a zero-width character at the end of a name be dropped? It's kept, so a stray half-space
+  makes a second example or column that looks like the first.
 
 ## Rules that must always hold
 1. No saved example breaks a standing conjecture, in exact arithmetic, however large its numbers.
@@ -47,5 +58,6 @@
 - Each search starts again from the shortest formulas, and takes properties in order of name.
 - A condition asks for a label to be yes or no, and a conjecture has at most two. A new condition has
   to be known to be false for some counterexample, and true for some example that fits.
-- Every refuted conjecture is tried for a rescue on every run, outside the budget. A formula that
-  never stood is tried with one condition if it has at most three parts.
+- Every refuted conjecture is tried for a rescue on every run, outside the budget, unless it mentions
+  what `--without` leaves out. A formula that never stood is tried with one condition if it has at
+  most three parts.

@@ -160,6 +160,15 @@ test "rows with a mistake are refused whole" with scenarios {
   })
 }
 
+test "a file without headings is refused" with scenarios {
+  command = each("add", "correct")
+  with_collection(() => {
+    expect run_command("{command} -", input: "skew lines,2,1,no\nplane,3,3,yes\n")
+      == refusal(1, "line 1: the headings seem to be missing. Start with a row like name,dim,depth")
+    expect run_command("export").stdout == first
+  })
+}
+
 test "a file that isn't a collection is left alone" with scenarios {
   with_collection(() => {
     expect run_command("-c first.csv add second.csv")

@@ -123,3 +123,41 @@ test "each cell lands in its own row and column" (cells: List<Cell>) {
 
   expect parse(text) == rows_of(expected.join(";"))
 }
+
+table FirstCell | typed: Str       | marks_headings: Bool {
+  heading       | "name"           | true
+  padded        | " name\u{200f}"  | true
+  blank         | ""               | true
+  spaces        | "  "             | true
+  capital       | "Name"           | false
+  example       | "\"skew lines\"" | false
+  number        | "7"              | false
+}
+
+const written_values: List<Str> = [
+  "0", "-3", "+4", " −۱۲ ", "\"5\"", "123456789012345678901234567890", "?", "؟",
+  "yes", "TRUE", "بله", "بلي", "آری", "No", "false", "خير", "نه",
+]
+
+test "a first row with a value is refused, unless it starts with name or a blank" (
+  start: FirstCell,
+  words: List<Bool>,
+  position: u8,
+) {
+  // The other cells are headings that only resemble values, or are blank.
+  var cells: List<Text> = List.filled_by(words.size, at => if words[at] { "{at}no" } else { "" })
+  separator = each(",", ";", "\t")
+  first_row = start.typed + separator
+  expect parse(first_row + cells.join(separator)) == Rows()
+
+  value = each(written_values)
+  cells.insert(Int(position) % (cells.size + 1), value)
+  if start.marks_headings {
+    expect parse(first_row + cells.join(separator)) == Rows()
+  } else {
+    // An example may well have the same value twice, as headings can't.
+    if each(false, true) { cells.push(value) }
+    expect refusal("\n" + first_row + cells.join(separator))
+      .starts_with("line 2: the headings seem to be missing")
+  }
+}

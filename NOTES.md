@@ -11,8 +11,6 @@
   properties can give over a thousand. Reports put those with the most equality cases first.
 - Should a refutation rule out stronger bounds too? If the counterexample to `x <= b` lacks c, then
   `x <= b - c^2` still stands, though no value of c could save it. A missing value never counts.
-- Should a file without headings be refused? Its first example is taken for them, and isn't saved. The
-  only sign is a line such as "New properties: 2, 3". Headings such as `name,0,1,2` may be meant.
 - Should an example or a column be removable? Values can be erased, but the name of an example stays,
   and conjectures about an erased column stand, even those that were refuted, and "fit 0 examples".
 - Should `correct` report more? It lists only the saved values that it changed. A gap that it fills

@@ -11,6 +11,7 @@ pub data SheetError { line: Int, problem: Problem }
 pub type Problem =
   | not_csv(csv.ErrorKind)
   | no_headings
+  | values_for_headings
   | no_heading(position: Int)
   | no_name
   | unprintable_name
@@ -22,6 +23,8 @@ pub SheetError is Shown {
     reason: Text = match @problem {
       :not_csv(kind) => "{kind.message()}"
       :no_headings => "expected headings, such as name,dim,depth"
+      :values_for_headings =>
+        "the headings seem to be missing. Start with a row like name,dim,depth"
       :no_heading(position) => "column {position} has a value, but no heading"
       :no_name => "the first cell has to be the example's name"
       :unprintable_name => "a name has a line break or another control character"
@@ -38,9 +41,30 @@ pub fn parse(text: Str) -> Rows {
     last parse_rows(read) returned rows and read == text and identical(rows, result)
   }
 
-  parse_rows(text) catch csv.ParseError(e) {
+  {
+    check_first_row(text)
+    parse_rows(text)
+  } catch csv.ParseError(e) {
     fail SheetError { line: e.line, problem: :not_csv(e.kind) }
   }
+}
+
+// This has a reader of its own, since `named_reader` would take 3,3 for a repeated heading.
+fn check_first_row(text: Str) {
+  var reader = csv.reader(text, separator_of(text))
+  if reader.next() and looks_like_example(reader.row.map(cell => normalized(cell))) {
+    fail SheetError { line: reader.line, problem: :values_for_headings }
+  }
+}
+
+// An export starts with `name` or a blank, so it's accepted whatever its columns are called.
+fn looks_like_example(cells: [Text]) -> Bool {
+  cells[0] != "name" and cells[0] != "" and cells[1..].any(cell => is_value(cell))
+}
+
+fn is_value(cell: Str) -> Bool {
+  _ = parse_cell("", cell) catch Problem(_) { return false }
+  true
 }
 
 fn parse_rows(text: Str) -> Rows {

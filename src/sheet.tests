@@ -91,8 +91,12 @@ test "what's quoted has no say in the separator" (heading: List<Name>, column: N
   separator = each(",", ";", "\t")
   first_heading = quoted(heading.map(piece => piece.typed).join("") + "s")
   lines = [[first_heading, quoted(column.typed)], [quoted(name.typed), "3"]]
-  rows = parse(lines.map(cells => cells.join(separator)).join("\n"))
-  expect rows[name.typed][column.typed] == value_of("3")
+  text = lines.map(cells => cells.join(separator)).join("\n")
+  if column is :unknown | :digit {
+    expect parse(text) fails SheetError { line: 1, problem: :values_for_headings }
+  } else {
+    expect parse(text)[name.typed][column.typed] == value_of("3")
+  }
 }
 
 table Cell | typed: Str | means: Str? {

@@ -169,6 +169,16 @@ test "a file without headings is refused" with scenarios {
   })
 }
 
+test "a correction under a misspelled heading is refused" with scenarios {
+  (column, cell) = each(("dpeth", "?"), ("Depth", "1"))
+  with_collection(() => {
+    expect run_command("correct -", input: "name,dim,{column}\nplane,5,\nspace,,{cell}\n")
+      == refusal(1, "no saved example has a value for {column}. To start that column, use `add`")
+    expect run_command("correct -", input: "name,dim,{column}\nplane,2,\n").exit_code == 0
+    expect run_command("export").stdout == first
+  })
+}
+
 test "a file that isn't a collection is left alone" with scenarios {
   with_collection(() => {
     expect run_command("-c first.csv add second.csv")

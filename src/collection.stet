@@ -2,7 +2,8 @@
 // whatever the search proposes.
 import ./example { Examples }
 import ./rows {
-  Rows, can_add, can_correct, is_addition, is_correction, with_additions, with_corrections,
+  Rows, can_add, can_correct, is_addition, is_correction, starts_no_column, with_additions,
+  with_corrections,
 }
 import ./statement { Statement }
 
@@ -101,6 +102,7 @@ pub fn Collection.correct(edit self, rows: Rows) {
 
   // Every value that's given is stored, and every other value is kept.
   claim if succeeds { is_correction(@examples, old @examples, rows) }
+  claim if succeeds { starts_no_column(@examples, old @examples) }
 
   // A refuted conjecture keeps its counterexample, unless that's one of the corrected examples.
   claim @conjectures.size == old @conjectures.size

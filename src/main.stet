@@ -7,7 +7,7 @@ import ./example { properties_of }
 import ./news
 import ./report
 import ./round
-import ./rows { MergeError, Rows, is_addition, is_correction }
+import ./rows { MergeError, Rows, is_addition, is_correction, starts_no_column }
 import ./sheet
 import ./spelling { normalized }
 import ./store
@@ -52,6 +52,7 @@ fn run(path: Path, command: Command) -> Text {
         and now.remembers(was, _ => false)
       :correct(_, _) => last sheet.parse returned rows
         and is_correction(now.examples, was.examples, rows)
+        and starts_no_column(now.examples, was.examples)
         and now.remembers(was, name => rows.has(name))
       else => identical(now.examples, was.examples) and now.remembers(was, _ => false)
     }

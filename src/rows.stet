@@ -129,9 +129,28 @@ pub spec fn is_correction(now: Examples, saved: Examples, rows: Rows) -> Bool {
   }
 }
 
-// True if every row names a saved example, and no column would hold both numbers and labels.
+// A column exists for as long as some example has a value in it.
+spec fn has_column(examples: Examples, column: Text) -> Bool {
+  any _, example in examples { example.values.has(column) }
+}
+
+pub spec fn starts_no_column(now: Examples, saved: Examples) -> Bool {
+  every _, example in now {
+    every column, _ in example.values { has_column(saved, column) }
+  }
+}
+
+spec fn names_saved_columns(rows: Rows, saved: Examples) -> Bool {
+  every _, row in rows {
+    every column, _ in row { has_column(saved, column) }
+  }
+}
+
+// True if the rows name only saved examples and columns, and no column would hold both numbers and
+// labels.
 pub spec fn can_correct(saved: Examples, rows: Rows) -> Bool {
   if any name, _ in rows { not saved.has(name) } { return false }
+  if not names_saved_columns(rows, saved) { return false }
   every column: Text {
     is_of_one_kind(name => value_once_corrected(saved, rows, name, column))
   }
@@ -141,6 +160,7 @@ pub spec fn can_correct(saved: Examples, rows: Rows) -> Bool {
 pub fn with_corrections(saved: Examples, rows: Rows) -> Examples {
   claim succeeds == can_correct(saved, rows)
   claim if succeeds { is_correction(result, saved, rows) }
+  claim if succeeds { starts_no_column(result, saved) }
 
   // An example that no row names is left alone.
   claim if succeeds {

@@ -133,6 +133,8 @@ fn explain(error: MergeError) -> Text {
     :conflict(name, column, saved, given) =>
       "{name} is saved with {column} = {saved}, not {given}. To change it, use `correct`"
     :no_such_example(name) => "no saved example is named {name}. To add it, use `add`"
+    :no_such_column(column) =>
+      "no saved example has a value for {column}. To start that column, use `add`"
     :mixed_column(column, has_number, has_label) =>
       "{column} is a number for {has_number}, but yes or no for {has_label}"
   }

@@ -81,11 +81,13 @@ fn model_is_sharper(statement: Statement, rivals: [Statement], model: Map<Text, 
   })
 }
 
-// Takes the cells into the model, and returns them as a row. An addition only fills gaps.
+// Takes the cells into the model, and returns them as a row. An addition only fills gaps, and a
+// correction only names columns that have a value.
 fn row_for(edit model: Map<Text, Facts>, name: Str, cells: [(Str, Int?)], corrects: Bool) -> Row {
+  allowed = cells.filter(((column, _)) => not corrects or model.any((_, one) => one.has(column)))
   edit facts = model.get_or_insert(name, Facts())
   var row = Row()
-  for (column, cell) in cells {
+  for (column, cell) in allowed {
     if facts.has(column) and not corrects { continue }
     if cell is some(n) { facts[column] = n } else { facts.swap_remove(column) }
     row[column] = cell.map(n => {

@@ -10,6 +10,7 @@ pub type Rows = Map<Text, Row>
 pub type MergeError =
   | conflict(name: Text, column: Text, saved: Value, given: Value)
   | no_such_example(name: Text)
+  | no_such_column(column: Text)
   | mixed_column(column: Text, has_number: Text, has_label: Text)
 
 // The value that a row gives for a column. It's none for a `?` and for a blank.
@@ -186,6 +187,7 @@ pub fn with_corrections(saved: Examples, rows: Rows) -> Examples {
     examples[name] = corrected(example, row)
   }
 
+  check_columns(rows, saved)
   check_kinds(examples)
   examples
 }
@@ -205,6 +207,18 @@ fn corrected(take example: Example, row: Row) -> Example {
   }
 
   example
+}
+
+// A correction under a misspelled heading would otherwise leave the wrong value in place.
+fn check_columns(rows: Rows, saved: Examples) {
+  claim succeeds == names_saved_columns(rows, saved)
+
+  columns = holders(saved, _ => true)
+  for _, row in rows {
+    for column, _ in row {
+      if not columns.has(column) { fail MergeError.no_such_column(column) }
+    }
+  }
 }
 
 // A label that was typed as 1 in one row would otherwise be passed over as missing.

@@ -18,12 +18,18 @@ test "an unknown value stays missing, however wide its row" {
 }
 
 test "a correction replaces or erases just the values that it names" {
-  expect with_corrections(saved(), rows_of("A: cm=?; B: dim=5 depth=1"))
-    == examples_of("A: dim=3; B: dim=5 depth=1")
+  expect with_corrections(saved(), rows_of("A: cm=?; B: dim=5 cm=no"))
+    == examples_of("A: dim=3; B: dim=5 cm=no")
 }
 
 test "only a saved example can be corrected" {
   expect with_corrections(saved(), rows_of("a: dim=1")) fails :no_such_example("a")
+}
+
+test "only a column with a saved value can be corrected" {
+  expect with_corrections(saved(), rows_of("B: dim=5 depth=1")) fails :no_such_column("depth")
+  erased = with_corrections(saved(), rows_of("A: cm=?"))
+  expect with_corrections(erased, rows_of(each("A: cm=?", "A: cm=no"))) fails :no_such_column("cm")
 }
 
 test "a column holds numbers or labels, and not both" {

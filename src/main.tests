@@ -21,6 +21,13 @@ fn refusal(exit_code: u8, message: Str) -> CommandResult {
   CommandResult { exit_code, stderr: "conjectures: {message}\n" }
 }
 
+// Gives rows to a second collection, which starts empty and is never searched.
+fn report_of(command: Str, rows: Str) -> Text {
+  ran = run_command("-c unsearched {command} - --budget 0", input: rows)
+  expect ran.exit_code == 0
+  ran.stdout
+}
+
 test "examples are remembered from run to run" with scenarios {
   with_collection(() => {
     expect run_command("add -", input: second).exit_code == 0
@@ -176,6 +183,25 @@ test "a correction under a misspelled heading is refused" with scenarios {
       == refusal(1, "no saved example has a value for {column}. To start that column, use `add`")
     expect run_command("correct -", input: "name,dim,{column}\nplane,2,\n").exit_code == 0
     expect run_command("export").stdout == first
+  })
+}
+
+test "a gap that's filled is reported by correct, and not by add" with scenarios {
+  with_collection(() => {
+    _ = report_of("add", "name,dim,depth\nA,2,2\nB,3,\nC,,4\n")
+    expect report_of("add", "name,dim\nC,4\n").starts_with("3 examples saved, 0 new.\n\nTried")
+    expect report_of("correct", "name,dim,depth\nB,2,1\nC,,1\n") == """
+      3 examples saved, 0 new.
+
+      Corrected
+      In B: dim was 3, and is now 2
+      In B: depth was missing, and is now 1
+      In C: depth was 4, and is now 1
+
+      Tried 0 formulas, and then the budget ran out.
+      0 standing, 0 refuted.
+
+      """
   })
 }
 

@@ -205,6 +205,39 @@ test "a gap that's filled is reported by correct, and not by add" with scenarios
   })
 }
 
+table Cell | typed: Str | saved: Str {
+  blank    | ""         | "missing"
+  unknown  | "?"        | "missing"
+  one      | "1"        | "1"
+  two      | "2"        | "2"
+}
+
+data Edit { added: Cell, corrected: Cell }
+type Edits = List<[Edit; 3]> where it.size <= 4
+
+test "a correction lists just the cells that it changed, example by example" (edits: Edits)
+    with scenarios {
+  var added = "name,a,b,c\nfull,0,0,0\n", corrected = "name,a,b,c\n", expected = List<Text>()
+  for at, row in edits {
+    added += "E{at}," + row.map(cell => cell.added.typed).join(",") + "\n"
+    corrected += "E{at}," + row.map(cell => cell.corrected.typed).join(",") + "\n"
+    for position, column in ["a", "b", "c"] {
+      (was, now) = (row[position].added, row[position].corrected)
+      if now is not :blank and now.saved != was.saved {
+        expected.push("In E{at}: {column} was {was.saved}, and is now {now.saved}")
+      }
+    }
+  }
+
+  with_collection(() => {
+    _ = report_of("add", added)
+    printed = report_of("correct", corrected)
+    listed = printed.lines().filter(line => line.starts_with("In ")).map(line => "{line}")
+    expect listed.sorted() == expected
+    expect listed.map(line => line.cut(':').0).is_sorted()
+  })
+}
+
 test "a file that isn't a collection is left alone" with scenarios {
   with_collection(() => {
     expect run_command("-c first.csv add second.csv")

@@ -1,6 +1,6 @@
 // The report of one run: what differs between the collection that it found and the one it saved.
 import ./collection { Collection }
-import ./example { Examples, labels_of, properties_of }
+import ./example { Example, Examples, labels_of, properties_of }
 import ./report { entries, equality_cases, names, positions_where }
 import ./round { Effort }
 import ./spelling { in_line }
@@ -58,17 +58,27 @@ fn new_columns(heading: Str, before: [Text], after: [Text]) -> Text {
 
 fn corrections(before: Examples, after: Examples) -> Text {
   var text = ""
-  for name, example in before {
-    for column, was in example.values {
-      now = after[name].values.get(column)
-      if now != was {
-        cell = "{in_line(name)}: {in_line(column)}"
-        text += "In {cell} was {was}, and is now {now?.text() else "missing"}\n"
-      }
+  for name, was in before {
+    now = after[name]
+    for column in changed_columns(was, now) {
+      cell = "{in_line(name)}: {in_line(column)}"
+      text += "In {cell} was {value_in(was, column)}, and is now {value_in(now, column)}\n"
     }
   }
 
   text
+}
+
+fn changed_columns(was: Example, now: Example) -> List<Text> {
+  claim every column: Text {
+    result.has(column) == (was.values.get(column) != now.values.get(column))
+  }
+
+  was.values.keys().filter(column => now.values.get(column) != was.values.get(column))
+}
+
+fn value_in(example: Example, column: Str) -> Text {
+  example.values.get(column)?.text() else "missing"
 }
 
 fn new_equalities(before: Collection, after: Collection) -> Text {

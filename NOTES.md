@@ -13,8 +13,6 @@
   `x <= b - c^2` still stands, though no value of c could save it. A missing value never counts.
 - Should an example or a column be removable? Values can be erased, but the name of an example stays,
   and conjectures about an erased column stand, even those that were refuted, and "fit 0 examples".
-- Should `correct` report more? It lists only the saved values that it changed. A gap that it fills
-  isn't listed.
 - Should the file have a checksum? Without one, a damaged byte can change a saved value unnoticed.
 - Should a zero-width character at the end of a name be dropped? It's kept, so a stray half-space
   makes a second example or column that looks like the first.
@@ -29,7 +27,8 @@
    rescue of a conjecture that has just fallen needn't be, and a run with `--without` doesn't compare
    with the bounds that mention what it leaves out.
 7. A run is saved whole or not at all, even if the power fails or a colleague runs at the same time.
-8. A correction stores the values given, keeps all the others, and never starts a column.
+8. A correction stores the values given, keeps all the others, and never starts a column. Its report
+   lists every cell that it changed.
 9. A search tries no more formulas than `--budget` allows, apart from rescues.
 
 ## Other rules
@@ -37,6 +36,7 @@
   A blank cell changes nothing in either, and nor does `?` in `add`.
 - `correct` refuses a value or a `?` in a column where no saved example has a value, even if an
   earlier correction erased the last one. It ignores a column whose cells are all blank.
+- `correct` lists the gaps that it filled after that example's other changes. `add` lists none.
 - One mistake refuses the whole file. That includes a decimal such as 2.0, a name on two rows, and a
   column that would hold both numbers and labels.
 - Cells are separated by whichever of a comma, a semicolon or a tab comes first outside quotes.

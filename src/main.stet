@@ -78,15 +78,15 @@ fn run(path: Path, command: Command) -> Text {
   match command {
     :add(file, search) => {
       rows = read_rows(file)
-      revise(path, search, (edit collection) => collection.add(rows))
+      revise(path, search, corrects: false, (edit collection) => collection.add(rows))
     }
     :correct(file, search) => {
       rows = read_rows(file)
-      revise(path, search, (edit collection) => collection.correct(rows))
+      revise(path, search, corrects: true, (edit collection) => collection.correct(rows))
     }
     :search(search) => {
       if not io.exists(path) { fail io.error(path, :missing) }
-      revise(path, search, (edit _collection) => {})
+      revise(path, search, corrects: false, (edit _collection) => {})
     }
     :list => report.standing(store.load(path))
     :refuted => report.refuted(store.load(path))
@@ -111,6 +111,7 @@ fn read_rows(file: cli.FileOrDash) -> Rows {
 fn revise(
   path: Path,
   search: Search,
+  corrects: Bool,
   change: readonly fn(edit Collection) fails MergeError,
 ) -> Text {
   store.update(path, (edit collection) => {
@@ -118,7 +119,7 @@ fn revise(
     change(edit collection)
     without = search.without.map(typed => property_named(typed, collection))
     effort = round.conjecture(edit collection, before, search.budget, without)
-    news.describe(before, collection, effort)
+    news.describe(before, collection, effort, corrects)
   })
 }
 

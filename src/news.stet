@@ -8,10 +8,11 @@ import ./spelling { in_line }
 // What a run did to a conjecture.
 type Fate = proposed | upheld | refuted | still_refuted | refuted_by_another | reinstated
 
-pub fn describe(before: Collection, after: Collection, effort: Effort) -> Text {
+// An addition fills gaps too, but only a correction lists the cells that it changed.
+pub fn describe(before: Collection, after: Collection, effort: Effort, corrects: Bool) -> Text {
   proposed = report.most_equalities_first(after, with_fate(:proposed, before, after))
   sections: List<(Str, Text)> = [
-    ("Corrected", corrections(before.examples, after.examples)),
+    ("Corrected", if corrects { corrections(before.examples, after.examples) } else { "" }),
     ("Refuted", entries(after, with_fate(:refuted, before, after))),
     (
       "Still refuted, by another example",
@@ -74,7 +75,9 @@ fn changed_columns(was: Example, now: Example) -> List<Text> {
     result.has(column) == (was.values.get(column) != now.values.get(column))
   }
 
-  was.values.keys().filter(column => now.values.get(column) != was.values.get(column))
+  replaced = was.values.keys().filter(column => now.values.get(column) != was.values.get(column))
+  filled = now.values.keys().filter(column => not was.values.has(column))
+  replaced + filled
 }
 
 fn value_in(example: Example, column: Str) -> Text {

@@ -124,6 +124,15 @@ test "Persian names are matched across keyboards, and printed left to right" wit
   })
 }
 
+test "a stray half-space makes no twin of an example or a column" with scenarios {
+  rows = each("name,dim\nحلقه\u{200c},4\n", "name,dim\u{200c}\nحلقه,4\n")
+  with_collection(() => {
+    expect run_command("add -", input: "name,dim\nحلقه,3\n").exit_code == 0
+    expect run_command("add -", input: rows)
+      == refusal(1, "حلقه is saved with dim = 3, not 4. To change it, use `correct`")
+  })
+}
+
 test "leaving out a property uncovers the bounds that its identity hid" with scenarios {
   with_collection(() => {
     rows = "name,depth,pd,n\nA,8,8,16\nB,5,20,25\nC,23,24,47\n"

@@ -1,6 +1,7 @@
 table Piece   | typed: Str {
   space       | " "
   mark        | "\u{200f}"
+  half_space  | "\u{200c}"
   latin_e     | "e"
   acute       | "\u{301}"
   alef        | "\u{627}"
@@ -19,4 +20,31 @@ test "a saved name is spelled the same when it's typed again" (pieces: List<Piec
 
 test "a direction mark doesn't keep an accent from its letter" {
   expect normalized("\u{627}\u{200f}\u{653}") == "آ"
+}
+
+table Unseen        | typed: Str {
+  space             | " "
+  no_break_space    | "\u{a0}"
+  mark              | "\u{200e}"
+  zero_width_space  | "\u{200b}"
+  half_space        | "\u{200c}"
+  zero_width_joiner | "\u{200d}"
+  word_joiner       | "\u{2060}"
+  byte_order_mark   | "\u{feff}"
+}
+
+test "what can't be seen around a name makes no difference" (
+  before: List<Unseen>,
+  pieces: List<Piece>,
+  after: List<Unseen>,
+) {
+  name = pieces.map(piece => piece.typed).join("")
+  padded = before.map(one => one.typed).join("") + name + after.map(one => one.typed).join("")
+  expect normalized(padded) == normalized(name)
+}
+
+test "inside a name, all of those count but a direction mark" {
+  unseen = each(Unseen.all)
+  name = "نیم{unseen.typed}گروه"
+  expect normalized(name) == if unseen is :mark { "نیمگروه" } else { name }
 }

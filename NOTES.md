@@ -14,8 +14,6 @@
 - Should an example or a column be removable? Values can be erased, but the name of an example stays,
   and conjectures about an erased column stand, even those that were refuted, and "fit 0 examples".
 - Should the file have a checksum? Without one, a damaged byte can change a saved value unnoticed.
-- Should a zero-width character at the end of a name be dropped? It's kept, so a stray half-space
-  makes a second example or column that looks like the first.
 
 ## Rules that must always hold
 1. No saved example breaks a standing conjecture, in exact arithmetic, however large its numbers.
@@ -44,6 +42,9 @@
   value, `export` prints a blank second column.
 - Case matters in names. They're saved with Latin digits, with Persian ی and ک for the Arabic
   letters, with accents joined to their letters, and without direction marks or surrounding spaces.
+- U+200B, U+200C (the half-space), U+200D, U+2060 and U+FEFF are dropped wherever surrounding spaces
+  are, in any mixture. Inside a name they count. A name that was saved with one at an end keeps it,
+  so no row or `--without` can name it.
 - A column whose name could be misread as a formula, such as a-invariant, is printed in quotes. An
   invisible left-to-right mark follows each Persian name in a report.
 - A conjecture keeps its number for good, even when it's refuted or stands again. Its rescues go on

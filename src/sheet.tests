@@ -1,5 +1,6 @@
 import ./example { Example }
 import ./helpers { examples_of, rows_of, value_of }
+import ./rows { with_additions }
 
 fn refusal(text: Str) -> Text {
   _ = parse(text) catch e { return "{e}" }
@@ -65,7 +66,7 @@ table Name        | typed: Str {
   unknown         | "?"
   digit           | "2"
   persian         | "کوهن\u{200c}مکالی"
-  byte_order_mark | "\u{feff}A"
+  byte_order_mark | "A\u{feff}B"
 }
 
 data Entry { example: Name, column: Name, number: Int? }
@@ -86,6 +87,25 @@ test "every export reads back, whatever its names and however few its values" (
 }
 
 fn quoted(cell: Str) -> Text { "\"" + cell.replace("\"", "\"\"") + "\"" }
+
+test "a name that was accepted reads back from an export, however it was typed" (
+  column: List<Name>,
+  name: List<Name>,
+  rest: Text,
+) {
+  padding = each("", "\u{feff}", " \u{200c}")
+  cells = [column, name].map(pieces => {
+    quoted(padding + pieces.map(piece => piece.typed).join(padding) + rest + padding)
+  })
+
+  // A blank or unprintable name is never saved, so it can't be exported.
+  rows = parse(",{cells[0]}\n{cells[1]},3") catch e {
+    expect e.problem is :no_heading(_) | :no_name | :unprintable_name
+    return
+  }
+
+  expect parse(write(with_additions(Examples(), rows))) == rows
+}
 
 test "what's quoted has no say in the separator" (heading: List<Name>, column: Name, name: Name) {
   separator = each(",", ";", "\t")

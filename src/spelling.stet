@@ -11,7 +11,12 @@ pub fn normalized(text: Str) -> Text {
   }
 
   for character in unicode.nfc(unmarked).chars { plain.push_char(standard_form(character)) }
-  unicode.trim(plain)
+  unicode.trim_where(plain, character => character.is_space() or is_zero_width(character))
+}
+
+// These are only dropped at the ends. Inside a Persian word, a half-space is part of its spelling.
+fn is_zero_width(character: Char) -> Bool {
+  character is '\u{200b}'..='\u{200d}' | '\u{2060}' | '\u{feff}'
 }
 
 fn standard_form(character: Char) -> Char {

@@ -1,6 +1,7 @@
 // These tests run the real main on a simulated machine.
 import server/scenarios {
-  CommandResult, check_all_or_nothing, check_concurrent, read_file, run_command, write_file,
+  CommandResult, check_all_or_nothing, check_concurrent, read_file, read_file_bytes, run_command,
+  write_file,
 }
 
 const first = "name,depth,dim,cm\nplane,2,2,yes\nspace,3,3,yes\n"
@@ -253,6 +254,23 @@ test "a file that isn't a collection is left alone" with scenarios {
       == refusal(2, "first.csv is damaged, or isn't a collection")
     expect read_file("first.csv") == first
     expect run_command("-c typo export") == refusal(2, "\"typo\": no such file or folder")
+  })
+}
+
+test "every command refuses a damaged collection, and leaves it alone" with scenarios {
+  command = each("export", "list", "refuted", "show 1", "search", "add -", "correct -")
+  with_collection(() => {
+    rows = "name,dim,depth\nA,2,2\nB,3,1\n"
+    _ = report_of("add", rows)
+    whole = read_file_bytes("unsearched") else panic("it was just saved")
+    var changed = whole
+    changed[whole.find_last('3') else panic("B has dim 3")] = '7'
+    for damaged in [changed, copy whole[..whole.size - 1], []] {
+      write_file("unsearched", damaged)
+      expect run_command("-c unsearched {command}", input: rows)
+        == refusal(2, "unsearched is damaged, or isn't a collection")
+      expect read_file_bytes("unsearched") == damaged
+    }
   })
 }
 

@@ -50,6 +50,19 @@ fn to_file(collection: Collection) -> List<u8> {
   contents
 }
 
+// No change to one byte of a saved file lets it be read, as this collection or any other.
+pub proof fn changed_byte_is_refused(collection: Collection, at: Int, byte: u8) {
+  spec contents = to_file(collection)
+  claim if 0 <= at < contents.size and byte != contents[at] {
+    decode(contents.with_item_at(at, byte)) fails Damaged
+  }
+}
+
+pub proof fn short_file_is_refused(collection: Collection, size: Int) {
+  spec contents = to_file(collection)
+  claim if 0 <= size < contents.size { decode(contents[..size]) fails Damaged }
+}
+
 fn encode(saved: Saved) -> List<u8> {
   claim bytes.try_decode<Saved>(result) == saved
 

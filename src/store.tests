@@ -17,3 +17,14 @@ test "a file that's cut short is refused" {
   whole = file_with("B")
   for size in 0..whole.size { expect decode(whole[..size]) fails Damaged {} }
 }
+
+test "a file is refused if any one byte of it is changed to any other" {
+  whole = file_with("B")
+  for at in 0..whole.size {
+    for byte in 0..=255 {
+      var changed = copy whole
+      changed[at] = u8(byte)
+      if changed != whole { expect decode(changed) fails Damaged {} }
+    }
+  }
+}

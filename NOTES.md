@@ -13,7 +13,6 @@
   `x <= b - c^2` still stands, though no value of c could save it. A missing value never counts.
 - Should an example or a column be removable? Values can be erased, but the name of an example stays,
   and conjectures about an erased column stand, even those that were refuted, and "fit 0 examples".
-- Should the file have a checksum? Without one, a damaged byte can change a saved value unnoticed.
 
 ## Rules that must always hold
 1. No saved example breaks a standing conjecture, in exact arithmetic, however large its numbers.
@@ -28,6 +27,7 @@
 8. A correction stores the values given, keeps all the others, and never starts a column. Its report
    lists every cell that it changed.
 9. A search tries no more formulas than `--budget` allows, apart from rescues.
+10. One damaged byte, or a missing end, never passes for our data in a file that has a checksum.
 
 ## Other rules
 - `add` refuses a value that differs from the saved one, and `correct` refuses an unknown example.

@@ -1,4 +1,5 @@
 // These tests run the real main on a simulated machine.
+import codec
 import server/scenarios {
   CommandResult, check_all_or_nothing, check_concurrent, read_file, read_file_bytes, run_command,
   write_file,
@@ -271,6 +272,35 @@ test "every command refuses a damaged collection, and leaves it alone" with scen
         == refusal(2, "unsearched is damaged, or isn't a collection")
       expect read_file_bytes("unsearched") == damaged
     }
+  })
+}
+
+// The last version without a checksum wrote this. One of its names ends in a half-space.
+const unprotected_file = """
+  82cec4e2e26645706c616e65817c7866456465707468c1766b41324364696dc1766b413242636dc16ae1014bd8ad
+  d984d982d987e2808c817c7866456465707468c1766b41334364696dc1766b413342636dc16ae1014a74776f2070
+  6c616e6573817c7866456465707468c1766b41314364696dc1766b413242636dc16ae100a3029b9605b284071857
+  50287f28bac0993960c17bd44564657074684364696d4a74776f20706c616e65738407185750287f28bac0993960
+  c17bd44364696d456465707468e08407185750287f28bac09939a1025f9d6ae10142636dc17bd445646570746843
+  64696de0
+  """
+
+test "a collection from before checksums opens, and is protected once it's saved" with scenarios {
+  with_collection(() => {
+    unprotected = codec.from_hex(unprotected_file.replace("\n", "")) else panic("it's hex")
+    write_file("old", unprotected)
+    for command in ["list", "search --budget 0"] {
+      expect run_command("-c old {command}").exit_code == 0
+      expect run_command("-c old export").stdout
+        == "name,depth,dim,cm\nplane,2,2,yes\nحلقه\u{200c},3,3,yes\ntwo planes,1,2,no\n"
+      expect run_command("-c old show 1").stdout.contains("refuted by two planes")
+      expect run_command("-c old show 3").stdout.contains("dim <= depth if cm")
+    }
+
+    var saved = read_file_bytes("old") else panic("it was just saved")
+    saved[saved.find_last('3') else panic("an example has dim 3")] = '7'
+    write_file("old", saved)
+    expect run_command("-c old export") == refusal(2, "old is damaged, or isn't a collection")
   })
 }
 

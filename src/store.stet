@@ -1,6 +1,7 @@
 // The file that holds a collection.
 import bytes { Bytes }
 import io
+import ./checksum
 import ./collection { Collection, Conjecture }
 import ./example { Examples }
 
@@ -41,13 +42,13 @@ fn to_file(collection: Collection) -> List<u8> {
   // The next run finds what this one saved.
   claim from_file(result) == collection
 
-  contents = encode(Saved { examples: collection.examples, conjectures: collection.conjectures })
-  spec read_back = bytes.try_decode<Saved>(contents)?.examples else collection.examples
+  body = encode(Saved { examples: collection.examples, conjectures: collection.conjectures })
+  spec read_back = bytes.try_decode<Saved>(body)?.examples else collection.examples
   prove every one in collection.conjectures { one.agrees_with(read_back) } by {
     one.agrees_with_equal(collection.examples, read_back)
   }
 
-  contents
+  checksum.with_header(body)
 }
 
 // No change to one byte of a saved file lets it be read, as this collection or any other.
@@ -55,6 +56,8 @@ pub proof fn changed_byte_is_refused(collection: Collection, at: Int, byte: u8) 
   spec contents = to_file(collection)
   claim if 0 <= at < contents.size and byte != contents[at] {
     decode(contents.with_item_at(at, byte)) fails Damaged
+  } by {
+    checksum.shows_change(contents, at, byte)
   }
 }
 
@@ -75,6 +78,15 @@ fn encode(saved: Saved) -> List<u8> {
 }
 
 fn decode(contents: [u8]) -> Collection {
-  saved = bytes.try_decode<Saved>(contents) else fail Damaged {}
+  body = body_of(contents) else fail Damaged {}
+  saved = bytes.try_decode<Saved>(body) else fail Damaged {}
   Collection.restore(saved.examples, saved.conjectures) else fail Damaged {}
+}
+
+// Earlier versions saved a body with no header. Each of those files starts with these bytes, which
+// name the fields of Saved, and no one damaged byte can make a header look like them.
+const start_without_header: [u8] = [0x82, 0xce, 0xc4, 0xe2, 0xe2]
+
+fn body_of(contents: [u8]) -> [u8]? {
+  if contents.starts_with(start_without_header) { contents } else { checksum.intact_body(contents) }
 }

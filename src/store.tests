@@ -1,10 +1,10 @@
 import ./helpers { depth_at_least_dim, examples_of }
 
 fn file_with(counterexample: Text?) -> List<u8> {
-  encode(Saved {
+  checksum.with_header(encode(Saved {
     examples: examples_of("A: depth=2 dim=2; B: depth=1 dim=2"),
     conjectures: [Conjecture { statement: depth_at_least_dim(), counterexample }],
-  })
+  }))
 }
 
 test "a file is refused if its conjectures disagree with its examples" {

@@ -22,16 +22,8 @@ pub proof fn shows_change(contents: [u8], at: Int, byte: u8) {
   require intact_body(contents) is not none, 0 <= at < contents.size, byte != contents[at]
   claim intact_body(contents.with_item_at(at, byte)) is none
 
-  changed = contents.with_item_at(at, byte)
   body = contents[header_size..]
-  if at < header_size {
-    prove changed[header_size..] == body
-    prove changed[..header_size][at] != contents[..header_size][at]
-  } else {
-    prove changed[..header_size] == contents[..header_size]
-    prove changed[header_size..] == body.with_item_at(at - header_size, byte)
-    crc.crc32_shows_change(0, body, at - header_size, byte)
-  }
+  if at >= header_size { crc.crc32_shows_change(0, body, at - header_size, byte) }
 }
 
 fn header_for(body: [u8]) -> List<u8> {

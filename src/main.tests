@@ -30,6 +30,14 @@ fn report_of(command: Str, rows: Str) -> Text {
   ran.stdout
 }
 
+// Expects that second collection to refuse the rows, and its file to stay as it was.
+fn expect_refused(command: Str, rows: Str, naming: Str) {
+  saved = read_file_bytes("unsearched")
+  ran = run_command("-c unsearched {command} - --budget 0", input: rows)
+  expect ran.exit_code == 1 and ran.stdout == "" and ran.stderr.contains(naming)
+  expect read_file_bytes("unsearched") == saved
+}
+
 test "examples are remembered from run to run" with scenarios {
   with_collection(() => {
     expect run_command("add -", input: second).exit_code == 0
@@ -246,6 +254,26 @@ test "a correction lists just the cells that it changed, example by example" (ed
     listed = printed.lines().filter(line => line.starts_with("In ")).map(line => "{line}")
     expect listed.sorted() == expected
     expect listed.map(line => line.cut(':').0).is_sorted()
+  })
+}
+
+test "one collection comes through a series of slips unspoiled" with scenarios {
+  ending = "\nTried 0 formulas, and then the budget ran out.\n0 standing, 0 refuted.\n"
+  with_collection(() => {
+    expect_refused("add", "skew lines,2,1,no\nplane,3,3,yes\n", naming: "headings")
+    expect report_of("add", "name,0,dim,depth\nA,1,2,2\nحلقه,1,3,\nC,1,1,4\n")
+      == "3 examples saved, 3 new.\nNew properties: 0, depth, dim\n{ending}"
+    expect_refused("correct", "name,dpeth\nC,?\n", naming: "dpeth")
+    expect_refused("correct", "name,dim,Depth\nA,5,\nC,,1\n", naming: "Depth")
+    expect_refused("add", "name,dim\nحلقه\u{200c},4\n", naming: "correct")
+    expect report_of("correct", "ring,depth\u{200c},reg\n\u{200b} حلقه\u{200c} ,1,\nC,1,\nA,2,\n")
+      == "3 examples saved, 0 new.\n\nCorrected\n"
+        + "In حلقه\u{200e}: depth was missing, and is now 1\n"
+        + "In C: depth was 4, and is now 1\n{ending}"
+    expect report_of("add", "ring,dim\nنیم\u{200c}گروه,1\nنیمگروه,2\n")
+      == "5 examples saved, 2 new.\n{ending}"
+    expect run_command("-c unsearched export").stdout
+      == "name,0,depth,dim\nA,1,2,2\nحلقه,1,1,3\nC,1,1,1\nنیم\u{200c}گروه,,,1\nنیمگروه,,,2\n"
   })
 }
 

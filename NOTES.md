@@ -1,18 +1,7 @@
 # Notes
 
 ## Open questions
-- Is a conjecture retired when a sharper one is found? The spec only retires one for a
-  counterexample, so it goes on standing.
-- What if a counterexample is corrected, and another saved example breaks the conjecture too? It
-  stays refuted, and that example becomes its counterexample.
-- Must a rescue be sharper than the standing bounds? A conjecture that has just fallen gets its
-  widest rescue regardless, unless that already stands. Any other rescue has to be sharper somewhere.
-- Should a run limit how many bounds it keeps? It doesn't, so hundreds of examples with unrelated
-  properties can give over a thousand. Reports put those with the most equality cases first.
-- Should a refutation rule out stronger bounds too? If the counterexample to `x <= b` lacks c, then
-  `x <= b - c^2` still stands, though no value of c could save it. A missing value never counts.
-- Should an example or a column be removable? Values can be erased, but the name of an example stays,
-  and conjectures about an erased column stand, even those that were refuted, and "fit 0 examples".
+None.
 
 ## Rules that must always hold
 1. No saved example breaks a standing conjecture, in exact arithmetic, however large its numbers.
@@ -28,6 +17,8 @@
    lists every cell that it changed.
 9. A search tries no more formulas than `--budget` allows, apart from rescues.
 10. One damaged byte, or a missing end, never passes for our data in a file that has a checksum.
+11. A refused file changes nothing.
+12. `add` accepts every export of a collection that was begun under today's rules for names.
 
 ## Other rules
 - `add` refuses a value that differs from the saved one, and `correct` refuses an unknown example.
@@ -49,6 +40,15 @@
   invisible left-to-right mark follows each Persian name in a report.
 - A conjecture keeps its number for good, even when it's refuted or stands again. Its rescues go on
   standing when it does.
+- A conjecture goes on standing when a sharper one is found, and a run has no cap on the bounds that
+  it keeps.
+- If a counterexample is corrected and another saved example breaks the conjecture too, it stays
+  refuted, and that example becomes its counterexample.
+- A conjecture that has just fallen gets its widest rescue, unless that already stands.
+- A refutation doesn't rule out a stronger bound that names a value which its counterexample lacks.
+  So `x <= b - c^2` may stand after `x <= b` is refuted by an example without c.
+- No example or conjecture can be removed. Values can be erased, but conjectures about an erased
+  column stand, even those that were refuted, and "fit 0 examples".
 - An inequality bounds each property that it adds or subtracts, so it isn't proposed again
   rearranged. A multiple is different: `m <= floor(n / 2)` and `n >= 2 * m` may both stand.
 - A bound that a run finds, and then beats on every example, is never reported.

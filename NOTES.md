@@ -17,8 +17,11 @@ None.
    lists every cell that it changed.
 9. A search tries no more formulas than `--budget` allows, apart from rescues.
 10. One damaged byte, or a missing end, never passes for our data in a file that has a checksum.
-11. A refused file changes nothing.
+11. A refused file, statement or source changes nothing.
 12. `add` accepts every export of a collection that was begun under today's rules for names.
+13. No saved example breaks a theorem, and only `reopen` takes its mark off.
+14. A printed statement can be pasted into `state`, and means that same conjecture. No two print alike.
+15. These rules hold for stated conjectures too, and an older collection opens with all that it had.
 
 ## Other rules
 - `add` refuses a value that differs from the saved one, and `correct` refuses an unknown example.
@@ -35,9 +38,11 @@ None.
   letters, with accents joined to their letters, and without direction marks or surrounding spaces.
 - U+200B, U+200C (the half-space), U+200D, U+2060 and U+FEFF are dropped wherever surrounding spaces
   are, in any mixture. Inside a name they count. A name that was saved with one at an end keeps it,
-  so no row or `--without` can name it.
-- A column whose name could be misread as a formula, such as a-invariant, is printed in quotes. An
-  invisible left-to-right mark follows each Persian name in a report.
+  so no row or `--without` can name it, and `state` only in a statement that's pasted as printed.
+- A column's name is printed in quotes if it could be misread: if it has a space, a sign, a quote or
+  an unmatched parenthesis, starts with a digit or a parenthesis, is `if`, `and` or `not`, or has a
+  zero-width character at an end. A quote inside is doubled. `reg(I)` and `max` need none.
+- An invisible left-to-right mark follows each Persian name in a report.
 - A conjecture keeps its number for good, even when it's refuted or stands again. Its rescues go on
   standing when it does.
 - A conjecture goes on standing when a sharper one is found, and a run has no cap on the bounds that
@@ -51,14 +56,26 @@ None.
   column stand, even those that were refuted, and "fit 0 examples".
 - An inequality bounds each property that it adds or subtracts, so it isn't proposed again
   rearranged. A multiple is different: `m <= floor(n / 2)` and `n >= 2 * m` may both stand.
+  That goes by the terms as they're written, even if a stated formula repeats a property.
 - A bound that a run finds, and then beats on every example, is never reported.
-- No formula uses a property twice, or one that makes no difference, as in `min(a^2, 0)`.
-- Constants aren't combined, as in `a + 1 + 2` or `0 - 1`. A rounding or a square is never inside
-  another, apart from half of a property's square.
-- A `max` or a `min` is always outermost. A `max` is only an upper bound, and a `min` a lower one.
+- No formula of the search's uses a property twice, or one that makes no difference, as in `min(a^2, 0)`.
+- The search doesn't combine constants, as in `a + 1 + 2` or `0 - 1`, or put a rounding or a square
+  inside another, apart from half of a property's square.
+- Its `max` or `min` is always outermost. A `max` is only an upper bound, and a `min` a lower one.
 - Each search starts again from the shortest formulas, and takes properties in order of name.
 - A condition asks for a label to be yes or no, and a conjecture has at most two. A new condition has
   to be known to be false for some counterexample, and true for some example that fits.
 - Every refuted conjecture is tried for a rescue on every run, outside the budget, unless it mentions
   what `--without` leaves out. A formula that never stood is tried with one condition if it has at
   most three parts.
+- A stated formula's parts are counted as the search's are. A rounding is one part with its divisor,
+  a leading `-` is two, and parentheses are none.
+- Parentheses that reports leave out make no difference, so `a + (b - c)` is `a + b - c`. Nor does
+  the order of two conditions, which are printed in order of label.
+- A `-` may lead a whole formula, or one in parentheses, `min` or `max`. A `/` ends a `floor` or a
+  `ceil`, and a sum before it needs parentheses. So `a * -b` and `floor(-a / 2)` are refused.
+- Stating a refuted conjecture again only marks it, and looks for no rescue. A rescue isn't marked as
+  stated unless we state it.
+- A source is saved as it's typed, but without direction marks or surrounding spaces.
+- `list` and `refuted` have one line for an empty list, with or without `--stated`.
+- "now also equal in" is never preceded by `stated; ` or `proved (SOURCE); `.

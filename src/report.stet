@@ -10,8 +10,16 @@ const names_in_a_list = 5
 // Conjectures are numbered from (1), like equations. A name such as C5 could be an example's.
 pub fn id_of(at: Int) -> Text { "({at + 1})" }
 
+// The number may be typed with its parentheses, or without.
 pub fn position_of(id: Str, collection: Collection) -> Int? {
-  number = try normalized(id).parse_digits(10)
+  typed = normalized(id)
+  digits = if typed.strip_prefix("(") is some(rest) {
+    try rest.strip_suffix(")")
+  } else {
+    typed[..]
+  }
+
+  number = try digits.parse_digits(10)
   if 1 <= number <= collection.conjectures.size { number - 1 } else { none }
 }
 

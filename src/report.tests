@@ -38,3 +38,8 @@ test "an id names a conjecture that exists" {
   expect position_of(each("3", "۳"), sample()) == 2
   expect position_of(each("0", "4", "C", "-1", "99999999999999999999999"), sample()) is none
 }
+
+test "an id may be typed as it's printed" {
+  expect position_of(each("(3)", " (۳) "), sample()) == 2
+  expect position_of(each("(3", "3)", "((3))", "()", "(4)"), sample()) is none
+}

@@ -8,13 +8,26 @@ import ./rows {
 import ./statement { Statement }
 
 // A conjecture stands until it has a counterexample, which is the name of a saved example.
-pub data Conjecture { statement: Statement, counterexample: Text? }
+pub data Conjecture {
+  statement: Statement,
+  counterexample: Text?,
+  source: Text? = none,  // where it's proved, if it's a theorem
+}
 
+// A theorem stands too, though reports list and count it apart.
 pub fn Conjecture.is_standing(self) -> Bool { @counterexample is none }
+
+pub fn Conjecture.is_theorem(self) -> Bool { @source is not none }
+
+// The examples that would break a theorem, each with the positions of the theorems that it breaks.
+pub data Miscomputed { breaches: Map<Text, List<Int>> }
+
+pub type MarkError = refuted(at: Int, counterexample: Text)
 
 // Conjectures are never removed or moved, so a position identifies one for good.
 pub type Collection { pub readonly examples: Examples, pub readonly conjectures: List<Conjecture> }
   claim every conjecture in @conjectures { conjecture.agrees_with(@examples) }
+  claim every conjecture in @conjectures { conjecture.is_standing() or not conjecture.is_theorem() }
 
 // No example breaks a standing conjecture, and a refuted one names an example that does.
 pub spec fn Conjecture.agrees_with(self, examples: Examples) -> Bool {
@@ -49,6 +62,16 @@ pub proof fn Collection.refuted_is_not_standing(self) {
   }
 }
 
+pub proof fn Collection.no_theorem_is_broken(self) { claim @theorems_fit(@examples) }
+
+spec fn Collection.theorems_fit(self, examples: Examples) -> Bool {
+  every one in @conjectures {
+    every _, example in examples {
+      not (one.is_theorem() and one.statement.is_broken_by(example))
+    }
+  }
+}
+
 pub fn Collection.new() -> Collection { Collection { examples: Map(), conjectures: [] } }
 
 // Rebuilds a collection that was saved. Returns none if its conjectures and examples disagree.
@@ -56,13 +79,17 @@ pub fn Collection.restore(
   take examples: Examples,
   take conjectures: List<Conjecture>,
 ) -> Collection? {
-  claim (result is not none) == every saved in old conjectures { saved.agrees_with(old examples) }
+  claim (result is not none) == every saved in old conjectures {
+    saved.agrees_with(old examples) and (saved.is_standing() or not saved.is_theorem())
+  }
+
   claim if result is some(restored) {
     identical(restored.examples, old examples) and restored.conjectures == old conjectures
   }
 
   for saved in conjectures {
     if saved.retested(examples).counterexample != saved.counterexample { return none }
+    if saved.is_theorem() and not saved.is_standing() { return none }
   }
 
   Collection { examples, conjectures }
@@ -70,14 +97,17 @@ pub fn Collection.restore(
 
 pub fn Collection.add(edit self, rows: Rows) {
   // Rows are only refused for cause, and then nothing changes.
-  claim succeeds == can_add(old @examples, rows)
+  claim succeeds
+    == (can_add(old @examples, rows)
+      and with_additions(old @examples, rows) returns merged
+      and (old self).theorems_fit(merged))
   claim if fails { identical(self, old self) }
 
   // Every row is taken in, and no example or value is invented.
   claim if succeeds { is_addition(@examples, old @examples, rows) }
 
   // Every conjecture is kept, and every refuted one keeps its counterexample.
-  claim @conjectures.size == old @conjectures.size
+  claim @conjectures.size == old @conjectures.size and @keeps_marks(old self)
   claim every at, was in old @conjectures {
     @conjectures[at].statement == was.statement
       and (was.is_standing() or @conjectures[at].counterexample == was.counterexample)
@@ -97,7 +127,10 @@ pub fn Collection.add(edit self, rows: Rows) {
 
 pub fn Collection.correct(edit self, rows: Rows) {
   // Rows are only refused for cause, and then nothing changes.
-  claim succeeds == can_correct(old @examples, rows)
+  claim succeeds
+    == (can_correct(old @examples, rows)
+      and with_corrections(old @examples, rows) returns merged
+      and (old self).theorems_fit(merged))
   claim if fails { identical(self, old self) }
 
   // Every value that's given is stored, and every other value is kept.
@@ -105,7 +138,7 @@ pub fn Collection.correct(edit self, rows: Rows) {
   claim if succeeds { starts_no_column(@examples, old @examples) }
 
   // A refuted conjecture keeps its counterexample, unless that's one of the corrected examples.
-  claim @conjectures.size == old @conjectures.size
+  claim @conjectures.size == old @conjectures.size and @keeps_marks(old self)
   claim every at, was in old @conjectures {
     @conjectures[at].statement == was.statement
       and if was.counterexample is some(name) {
@@ -140,6 +173,29 @@ pub fn Collection.propose(edit self, statement: Statement) -> Bool {
   true
 }
 
+// Makes a standing conjecture a theorem, or replaces a theorem's source.
+pub fn Collection.mark_proved(edit self, at: Int, source: Str) {
+  require 0 <= at < @conjectures.size
+  claim succeeds == old @conjectures[at].is_standing()
+  claim identical(@examples, old @examples)
+  claim @conjectures
+    == if succeeds {
+      (old @conjectures).with_item_at(at, Conjecture { ..old @conjectures[at], source })
+    } else {
+      old @conjectures
+    }
+
+  if @conjectures[at].counterexample is some(name) { fail MarkError.refuted(at, name) }
+  @conjectures[at].source = source
+}
+
+// True if every earlier conjecture is marked just as it was.
+pub spec fn Collection.keeps_marks(self, earlier: Collection) -> Bool {
+  every at, was in earlier.conjectures {
+    @conjectures.get(at) is some(now) and now.source == was.source
+  }
+}
+
 pub spec fn Collection.only_adds_conjectures_to(self, earlier: Collection) -> Bool {
   identical(@examples, earlier.examples)
     and @conjectures.size >= earlier.conjectures.size
@@ -172,13 +228,42 @@ pub fn Collection.refuted(self) -> List<Statement> {
   @conjectures.filter(one => not one.is_standing()).map(one => one.statement)
 }
 
+pub fn Collection.positions_where(self, is_wanted: fn(Int) -> Bool) -> List<Int> {
+  List.filled_by(@conjectures.size, at => at).filter(at => is_wanted(at))
+}
+
 fn Collection.with_examples(self, take examples: Examples) -> Collection {
+  breaches = @breaches_by(examples)
+  if not breaches.is_empty() { fail Miscomputed { breaches } }
   conjectures = @conjectures.map(conjecture => conjecture.retested(examples))
   Collection { examples, conjectures }
 }
 
+fn Collection.breaches_by(self, examples: Examples) -> Map<Text, List<Int>> {
+  // No example or theorem is left out, and none is blamed wrongly.
+  claim every name, positions in result { examples.has(name) and not positions.is_empty() }
+  claim every name, example in examples {
+    every at, one in @conjectures {
+      (result.get(name) is some(positions) and positions.has(at))
+        == (one.is_theorem() and one.statement.is_broken_by(example))
+    }
+  }
+
+  claim result.is_empty() == @theorems_fit(examples)
+
+  theorems = @positions_where(at => @conjectures[at].is_theorem())
+  var breaches = Map<Text, List<Int>>()
+  for name, example in examples {
+    broken = theorems.filter(at => @conjectures[at].statement.verdict(example) is :broken)
+    if not broken.is_empty() { breaches[name] = broken }
+  }
+
+  breaches
+}
+
 fn Conjecture.retested(self, examples: Examples) -> Conjecture {
-  claim result.statement == @statement and result.agrees_with(examples)
+  claim result == Conjecture { ..self, counterexample: result.counterexample }
+  claim result.agrees_with(examples)
   claim if @agrees_with(examples) { result.counterexample == @counterexample }
 
   if @counterexample is some(name)
@@ -187,7 +272,7 @@ fn Conjecture.retested(self, examples: Examples) -> Conjecture {
     return self
   }
 
-  Conjecture { statement: @statement, counterexample: find_counterexample(@statement, examples) }
+  Conjecture { ..self, counterexample: find_counterexample(@statement, examples) }
 }
 
 fn find_counterexample(statement: Statement, examples: Examples) -> Text? {

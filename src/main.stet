@@ -2,14 +2,14 @@
 import cli
 import io
 import system
-import ./collection { Collection }
+import ./collection { Collection, Conjecture, MarkError, Miscomputed }
 import ./example { properties_of }
 import ./news
 import ./report
 import ./round
 import ./rows { MergeError, Rows, is_addition, is_correction, starts_no_column }
 import ./sheet
-import ./spelling { normalized }
+import ./spelling { normalized, trimmed, unmarked }
 import ./store
 
 // Nothing is written but the collection, and only by `run`, whose claims say what may be saved.
@@ -26,6 +26,7 @@ type Command =
   | add(file: cli.FileOrDash, Search)      // add a CSV file's rows and labels, and search
   | correct(file: cli.FileOrDash, Search)  // replace saved values (? erases one), and search
   | search(Search)                         // search without new rows
+  | proved(id: Text, source: Text)         // mark a standing conjecture as a theorem
   | list                                   // list the standing conjectures
   | refuted                                // list the refuted ones, with their counterexamples
   | show(id: Text)                         // show one by its number, with all its equality cases
@@ -42,6 +43,7 @@ Search is cli.Cli { without as "--without PROPERTY" }
 data NoSuchConjecture { id: Text }
 data NoSuchProperty { name: Text }
 data NotUtf8 {}
+type SourceError = blank | unprintable
 
 fn run(path: Path, command: Command) -> Text {
   // What's saved is what was loaded, with just the change that the command asks for.
@@ -58,8 +60,19 @@ fn run(path: Path, command: Command) -> Text {
     }
   }
 
+  // A theorem keeps its mark.
+  claim before store.to_file(now) {
+    last store.from_file returned was and match command {
+      :proved(_, _) => last position_named returned at
+        and last source_from returned source
+        and now.conjectures
+          == was.conjectures.with_item_at(at, Conjecture { ..was.conjectures[at], source })
+      else => now.keeps_marks(was)
+    }
+  }
+
   // A change is only reported once it's saved, and the other commands save nothing.
-  claim if command is :add(_, _) | :correct(_, _) | :search(_) {
+  claim if command is :add(_, _) | :correct(_, _) | :search(_) | :proved(_, _) {
     fails or store.update(path: path) returned _
   } else {
     store.update never called
@@ -85,18 +98,24 @@ fn run(path: Path, command: Command) -> Text {
       revise(path, search, corrects: true, (edit collection) => collection.correct(rows))
     }
     :search(search) => {
-      if not io.exists(path) { fail io.error(path, :missing) }
+      check_exists(path)
       revise(path, search, corrects: false, (edit _collection) => {})
     }
+    :proved(id, source) =>
+      mark(path, id, (edit collection, at) => { collection.mark_proved(at, source_from(source)) })
     :list => report.standing(store.load(path))
     :refuted => report.refuted(store.load(path))
     :show(id) => {
       collection = store.load(path)
-      at = report.position_of(id, collection) else fail NoSuchConjecture { id }
-      report.in_full(collection, at)
+      report.in_full(collection, position_named(id, collection))
     }
     :export => sheet.write(store.load(path).examples)
   }
+}
+
+// Only rows can start a collection.
+fn check_exists(path: Path) {
+  if not io.exists(path) { fail io.error(path, :missing) }
 }
 
 fn read_rows(file: cli.FileOrDash) -> Rows {
@@ -112,7 +131,7 @@ fn revise(
   path: Path,
   search: Search,
   corrects: Bool,
-  change: readonly fn(edit Collection) fails MergeError,
+  change: readonly fn(edit Collection) fails MergeError | Miscomputed,
 ) -> Text {
   store.update(path, (edit collection) => {
     before = collection
@@ -121,6 +140,27 @@ fn revise(
     effort = round.conjecture(edit collection, before, search.budget, without)
     news.describe(before, collection, effort, corrects)
   })
+}
+
+// Changes how one conjecture is marked, and shows it.
+fn mark<E>(path: Path, id: Str, change: readonly fn(edit Collection, Int) fails E) -> Text {
+  check_exists(path)
+  store.update(path, (edit collection) => {
+    at = position_named(id, collection)
+    change(edit collection, at)
+    report.in_full(collection, at)
+  })
+}
+
+fn position_named(id: Str, collection: Collection) -> Int {
+  report.position_of(id, collection) else fail NoSuchConjecture { id }
+}
+
+fn source_from(typed: Str) -> Text {
+  source = unmarked(typed)
+  if source.chars.any(character => character.is_unsafe_to_print()) { fail SourceError.unprintable }
+  if trimmed(source).is_empty() { fail SourceError.blank }
+  trimmed(source)
 }
 
 fn property_named(typed: Str, collection: Collection) -> Text {
@@ -141,6 +181,17 @@ fn explain(error: MergeError) -> Text {
   }
 }
 
+// This takes a line for each example, since there may be any number of them.
+fn report_miscomputed(error: Miscomputed) -> u8 {
+  var message = "conjectures: these rows would break a theorem\n"
+  for name, positions in error.breaches {
+    message += "  {name} breaks {positions.map(at => report.id_of(at)).join(", ")}\n"
+  }
+
+  io.print_error(message + "Check their values. If a theorem is wrong, use `reopen`")
+  1
+}
+
 fn report_error(exit_code: u8, message: Str) -> u8 {
   io.report(exit_code, "conjectures: {system.unquoted_line(message)}")
 }
@@ -153,6 +204,11 @@ fn main() -> u8 {
       NotUtf8(_) => report_error(1, "the rows aren't UTF-8. Save them as \"CSV UTF-8\"")
       sheet.SheetError(error) => report_error(1, error.text())
       MergeError(error) => report_error(1, explain(error))
+      Miscomputed(error) => report_miscomputed(error)
+      MarkError(:refuted(at, name)) => report_error(1, "{report.id_of(at)} is refuted by {name}")
+      SourceError(:blank) => report_error(1, "the source is blank. Say where it's proved")
+      SourceError(:unprintable) =>
+        report_error(1, "the source has a line break or another control character")
       NoSuchConjecture(error) => report_error(1, "there's no conjecture {error.id}")
       NoSuchProperty(error) => report_error(1, "there's no property {error.name}")
       store.Damaged(_) => report_error(2, "{path} is damaged, or isn't a collection")

@@ -1,5 +1,6 @@
 // These tests run the real main on a simulated machine.
 import codec
+import shlex
 import server/scenarios {
   CommandResult, check_all_or_nothing, check_concurrent, read_file, read_file_bytes, run_command,
   write_file,
@@ -277,6 +278,90 @@ test "one collection comes through a series of slips unspoiled" with scenarios {
   })
 }
 
+// Expects a command to be refused with these words, and to leave the collection as it was.
+fn expect_refusal(command: Str, message: Str, input: Str = "") {
+  saved = read_file_bytes("conjectures.dat")
+  expect run_command(command, input: input) == refusal(1, message)
+  expect read_file_bytes("conjectures.dat") == saved
+}
+
+fn miscomputed(lines: [Str]) -> Text {
+  "these rows would break a theorem\n"
+    + lines.map(line => "  {line}\n").join("")
+    + "Check their values. If a theorem is wrong, use `reopen`"
+}
+
+test "a theorem is shown with its latest source" with scenarios {
+  with_collection(() => {
+    for (typed, source) in [
+      ("Bruns 1.2.12", "Bruns 1.2.12"),
+      (" قضیه\u{200c}ی ۳\u{200f} ", "قضیه\u{200c}ی ۳"),
+    ] {
+      shown =
+        "(2)   depth <= dim\n        proved ({source}); fits 2 examples; equal in 2: plane, space\n"
+      expect run_command(shlex.join(["proved", "(2)", typed])) == CommandResult { stdout: shown }
+      expect run_command("show 2").stdout == shown
+    }
+  })
+}
+
+test "a theorem has to be standing, and to have a source that can be read" with scenarios {
+  with_collection(() => {
+    expect run_command("add second.csv --budget 2").exit_code == 0
+    expect_refusal("proved 1 Bruns", "(1) is refuted by two planes")
+    expect_refusal("proved 9 Bruns", "there's no conjecture 9")
+    for blank in ["", "  ", "\u{200c}\u{a0}\u{200f}"] {
+      expect_refusal("proved 2 '{blank}'", "the source is blank. Say where it's proved")
+    }
+
+    for source in ["a\nb", "a\t", "\u{1b}[2J", "a\u{85}b"] {
+      expect_refusal(
+        "proved 2 '{source}'",
+        "the source has a line break or another control character",
+      )
+    }
+
+    expect run_command("-c typo proved 1 Bruns") == refusal(2, "\"typo\": no such file or folder")
+    expect read_file("typo") is none
+  })
+}
+
+test "rows that break a theorem are refused, and every breach is named" with scenarios {
+  with_collection(() => {
+    expect run_command("add - --budget 2", input: second + "gap,,2,yes\nunlabeled,0,1,\n").exit_code
+      == 0
+    for id in [2, 3] { expect run_command("proved {id} Bruns").exit_code == 0 }
+    expect_refusal(
+      "add -",
+      miscomputed(["deep breaks (2)", "shallow breaks (3)"]),
+      input: "name,depth,dim,cm\ndeep,3,2,yes\nfine,1,1,yes\nshallow,1,2,yes\n",
+    )
+    expect_refusal("correct -", miscomputed(["plane breaks (2)"]), input: "name,depth\nplane,3\n")
+    for command in ["add -", "correct -"] {
+      expect_refusal(
+        command,
+        miscomputed(["gap breaks (2)", "unlabeled breaks (3)"]),
+        input: "name,depth,cm\nunlabeled,,yes\ngap,3,\n",
+      )
+    }
+
+    // What counts is the example as the whole file leaves it.
+    expect run_command("correct -", input: "name,depth,dim\nplane,7,7\n").exit_code == 0
+  })
+}
+
+test "an example is named with each theorem that it breaks" with scenarios {
+  with_collection(() => {
+    expect run_command("add second.csv --budget 5").stdout.contains("(4)   dim >= 2\n")
+    for id in [2, 4] { expect run_command("proved {id} Bruns").exit_code == 0 }
+    expect_refusal(
+      "add -",
+      miscomputed(["odd breaks (2), (4)"]),
+      input: "name,depth,dim\nodd,1,0\n",
+    )
+  })
+}
+
 test "a file that isn't a collection is left alone" with scenarios {
   with_collection(() => {
     expect run_command("-c first.csv add second.csv")
@@ -287,7 +372,8 @@ test "a file that isn't a collection is left alone" with scenarios {
 }
 
 test "every command refuses a damaged collection, and leaves it alone" with scenarios {
-  command = each("export", "list", "refuted", "show 1", "search", "add -", "correct -")
+  command =
+    each("export", "list", "refuted", "show 1", "search", "add -", "correct -", "proved 1 Bruns")
   with_collection(() => {
     rows = "name,dim,depth\nA,2,2\nB,3,1\n"
     _ = report_of("add", rows)
@@ -338,6 +424,7 @@ table Concurrent  | arguments: Str {
   correct         | "correct mended.csv"
   search          | "search"
   export          | "export"
+  proved          | "proved 1 Bruns"
 }
 
 test "two commands at once act as if one ran after the other" (one: Concurrent, other: Concurrent)

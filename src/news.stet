@@ -1,7 +1,7 @@
 // The report of one run: what differs between the collection that it found and the one it saved.
 import ./collection { Collection }
 import ./example { Example, Examples, labels_of, properties_of }
-import ./report { entries, equality_cases, names, positions_where }
+import ./report { entries, equality_cases, names }
 import ./round { Effort }
 import ./spelling { in_line }
 
@@ -32,7 +32,7 @@ pub fn describe(before: Collection, after: Collection, effort: Effort, corrects:
 }
 
 fn with_fate(fate: Fate, before: Collection, after: Collection) -> List<Int> {
-  positions_where(after, at => fate_of(at, before, after) == fate)
+  after.positions_where(at => fate_of(at, before, after) == fate)
 }
 
 fn fate_of(at: Int, before: Collection, after: Collection) -> Fate {

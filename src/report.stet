@@ -1,5 +1,5 @@
 // Describes conjectures, with their evidence.
-import ./collection { Collection }
+import ./collection { Collection, Conjecture }
 import ./example { Examples }
 import ./spelling { in_line, normalized }
 import ./statement { Statement }
@@ -24,13 +24,13 @@ pub fn position_of(id: Str, collection: Collection) -> Int? {
 }
 
 pub fn standing(collection: Collection) -> Text {
-  positions = positions_where(collection, at => collection.conjectures[at].is_standing())
+  positions = collection.positions_where(at => collection.conjectures[at].is_standing())
   if positions.is_empty() { return "No conjecture is standing.\n" }
   entries(collection, most_equalities_first(collection, positions))
 }
 
 pub fn refuted(collection: Collection) -> Text {
-  positions = positions_where(collection, at => not collection.conjectures[at].is_standing())
+  positions = collection.positions_where(at => not collection.conjectures[at].is_standing())
   if positions.is_empty() { return "No conjecture is refuted.\n" }
   entries(collection, positions)
 }
@@ -38,10 +38,6 @@ pub fn refuted(collection: Collection) -> Text {
 // Describes one conjecture, and names all of its equality cases.
 pub fn in_full(collection: Collection, at: Int) -> Text {
   entry(collection, at, collection.examples.size)
-}
-
-pub fn positions_where(collection: Collection, is_wanted: fn(Int) -> Bool) -> List<Int> {
-  List.filled_by(collection.conjectures.size, at => at).filter(at => is_wanted(at))
 }
 
 pub fn most_equalities_first(collection: Collection, positions: [Int]) -> List<Int> {
@@ -65,12 +61,8 @@ fn entry(collection: Collection, at: Int, max_names: Size) -> Text {
 
   fits = collection.examples.count((_, example) => statement.verdict(example) is :strict | :equal)
   equal = equality_cases(statement, collection.examples)
-  var remark = if rescued_by(statement, collection) is some(was) {
-    "rescues {id_of(was)}; "
-  } else {
-    ""
-  }
-
+  var remark = mark_of(conjecture)
+  if rescued_by(statement, collection) is some(was) { remark += "rescues {id_of(was)}; " }
   remark += "fits {fits.with_noun("example", "examples")}; "
   remark += if equal.is_empty() {
     "never equal"
@@ -79,6 +71,10 @@ fn entry(collection: Collection, at: Int, max_names: Size) -> Text {
   }
 
   with_remark(collection, at, remark)
+}
+
+fn mark_of(conjecture: Conjecture) -> Text {
+  if conjecture.source is some(source) { "proved ({source}); " } else { "" }
 }
 
 pub fn with_remark(collection: Collection, at: Int, remark: Str) -> Text {

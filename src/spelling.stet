@@ -5,14 +5,24 @@ import unicode
 // since delta and Delta are different properties.
 pub fn normalized(text: Str) -> Text {
   // The marks go first, since one can stand between a letter and its accent.
-  var unmarked = "", plain = ""
+  var plain = ""
+  for character in unicode.nfc(unmarked(text)).chars { plain.push_char(standard_form(character)) }
+  trimmed(plain)
+}
+
+// Drops the direction marks.
+pub fn unmarked(text: Str) -> Text {
+  var kept = ""
   for character in text.chars {
-    if not is_direction_mark(character) { unmarked.push_char(character) }
+    if not is_direction_mark(character) { kept.push_char(character) }
   }
 
-  for character in unicode.nfc(unmarked).chars { plain.push_char(standard_form(character)) }
-  unicode.trim_where(plain, character => character.is_space() or is_zero_width(character))
+  kept
 }
+
+pub fn trimmed(text: Str) -> Str { unicode.trim_where(text, character => is_padding(character)) }
+
+fn is_padding(character: Char) -> Bool { character.is_space() or is_zero_width(character) }
 
 // These are only dropped at the ends. Inside a Persian word, a half-space is part of its spelling.
 fn is_zero_width(character: Char) -> Bool {

@@ -28,3 +28,17 @@ test "a file is refused if any one byte of it is changed to any other" {
     }
   }
 }
+
+test "a file is refused if a theorem in it is refuted" {
+  examples = examples_of("B: depth=1 dim=2")
+  theorem = Conjecture {
+    statement: depth_at_least_dim(),
+    counterexample: each("B", none),
+    source: "a book",
+  }
+
+  expect decode(checksum.with_header(encode(Saved {
+    examples,
+    conjectures: [theorem],
+  }))) fails Damaged {}
+}

@@ -19,10 +19,12 @@ pub fn Conjecture.is_standing(self) -> Bool { @counterexample is none }
 
 pub fn Conjecture.is_theorem(self) -> Bool { @source is not none }
 
+pub fn Conjecture.is_open(self) -> Bool { @is_standing() and not @is_theorem() }
+
 // The examples that would break a theorem, each with the positions of the theorems that it breaks.
 pub data Miscomputed { breaches: Map<Text, List<Int>> }
 
-pub type MarkError = refuted(at: Int, counterexample: Text)
+pub type MarkError = refuted(at: Int, counterexample: Text) | not_a_theorem(at: Int)
 
 // Conjectures are never removed or moved, so a position identifies one for good.
 pub type Collection { pub readonly examples: Examples, pub readonly conjectures: List<Conjecture> }
@@ -187,6 +189,18 @@ pub fn Collection.mark_proved(edit self, at: Int, source: Str) {
 
   if @conjectures[at].counterexample is some(name) { fail MarkError.refuted(at, name) }
   @conjectures[at].source = source
+}
+
+// Makes a theorem an ordinary standing conjecture again.
+pub fn Collection.reopen(edit self, at: Int) {
+  require 0 <= at < @conjectures.size
+  claim succeeds == old @conjectures[at].is_theorem()
+  claim identical(@examples, old @examples)
+  claim @conjectures
+    == (old @conjectures).with_item_at(at, Conjecture { ..old @conjectures[at], source: none })
+
+  if not @conjectures[at].is_theorem() { fail MarkError.not_a_theorem(at) }
+  @conjectures[at].source = none
 }
 
 // True if every earlier conjecture is marked just as it was.

@@ -27,7 +27,9 @@ type Command =
   | correct(file: cli.FileOrDash, Search)  // replace saved values (? erases one), and search
   | search(Search)                         // search without new rows
   | proved(id: Text, source: Text)         // mark a standing conjecture as a theorem
+  | reopen(id: Text)                       // make a theorem an ordinary conjecture again
   | list                                   // list the standing conjectures
+  | theorems                               // list the theorems, with their sources
   | refuted                                // list the refuted ones, with their counterexamples
   | show(id: Text)                         // show one by its number, with all its equality cases
   | export                                 // print the saved examples as CSV
@@ -60,19 +62,22 @@ fn run(path: Path, command: Command) -> Text {
     }
   }
 
-  // A theorem keeps its mark.
+  // Only the conjecture that a command names is marked, and only `reopen` takes a mark off.
   claim before store.to_file(now) {
     last store.from_file returned was and match command {
       :proved(_, _) => last position_named returned at
         and last source_from returned source
         and now.conjectures
           == was.conjectures.with_item_at(at, Conjecture { ..was.conjectures[at], source })
+      :reopen(_) => last position_named returned at
+        and now.conjectures
+          == was.conjectures.with_item_at(at, Conjecture { ..was.conjectures[at], source: none })
       else => now.keeps_marks(was)
     }
   }
 
   // A change is only reported once it's saved, and the other commands save nothing.
-  claim if command is :add(_, _) | :correct(_, _) | :search(_) | :proved(_, _) {
+  claim if command is :add(_, _) | :correct(_, _) | :search(_) | :proved(_, _) | :reopen(_) {
     fails or store.update(path: path) returned _
   } else {
     store.update never called
@@ -103,7 +108,9 @@ fn run(path: Path, command: Command) -> Text {
     }
     :proved(id, source) =>
       mark(path, id, (edit collection, at) => { collection.mark_proved(at, source_from(source)) })
+    :reopen(id) => mark(path, id, (edit collection, at) => collection.reopen(at))
     :list => report.standing(store.load(path))
+    :theorems => report.theorems(store.load(path))
     :refuted => report.refuted(store.load(path))
     :show(id) => {
       collection = store.load(path)
@@ -206,6 +213,7 @@ fn main() -> u8 {
       MergeError(error) => report_error(1, explain(error))
       Miscomputed(error) => report_miscomputed(error)
       MarkError(:refuted(at, name)) => report_error(1, "{report.id_of(at)} is refuted by {name}")
+      MarkError(:not_a_theorem(at)) => report_error(1, "{report.id_of(at)} isn't a theorem")
       SourceError(:blank) => report_error(1, "the source is blank. Say where it's proved")
       SourceError(:unprintable) =>
         report_error(1, "the source has a line break or another control character")

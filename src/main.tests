@@ -362,6 +362,47 @@ test "an example is named with each theorem that it breaks" with scenarios {
   })
 }
 
+test "theorems are listed and counted apart, but still have to be beaten" with scenarios {
+  with_collection(() => {
+    expect run_command("theorems") == CommandResult { stdout: "No theorem is recorded.\n" }
+    expect run_command("proved 2 Bruns").exit_code == 0
+    expect run_command("list").stdout
+      == "(1)   dim <= depth\n        fits 2 examples; equal in 2: plane, space\n"
+    expect run_command("add - --budget 2", input: second + "line,1,1,no\n").stdout.ends_with("""
+      New equality cases
+      (2)   depth <= dim
+              now also equal in line
+
+      Tried 2 formulas, and then the budget ran out.
+      1 standing, 1 refuted, 1 proved.
+
+      """)
+    expect run_command("proved 3 Herzog").exit_code == 0
+    expect run_command("search --budget 2").stdout.ends_with("0 standing, 1 refuted, 2 proved.\n")
+    expect run_command("list").stdout == "No conjecture is standing.\n"
+    expect run_command("theorems").stdout == """
+      (2)   depth <= dim
+              proved (Bruns); fits 4 examples; equal in 3: plane, space, line
+      (3)   dim <= depth if cm
+              proved (Herzog); rescues (1); fits 2 examples; equal in 2: plane, space
+
+      """
+  })
+}
+
+test "a theorem that's reopened can be refuted" with scenarios {
+  with_collection(() => {
+    shown = run_command("show 1")
+    expect_refusal("reopen 1", "(1) isn't a theorem")
+    expect run_command("proved 1 Bruns").exit_code == 0
+    expect run_command("reopen '(1)'") == shown
+    expect run_command("add second.csv --budget 2").stdout.ends_with("2 standing, 1 refuted.\n")
+    expect_refusal("reopen 1", "(1) isn't a theorem")
+    expect_refusal("reopen 4", "there's no conjecture 4")
+    expect run_command("-c typo {each("reopen 1", "theorems")}").exit_code == 2
+  })
+}
+
 test "a file that isn't a collection is left alone" with scenarios {
   with_collection(() => {
     expect run_command("-c first.csv add second.csv")
@@ -372,8 +413,18 @@ test "a file that isn't a collection is left alone" with scenarios {
 }
 
 test "every command refuses a damaged collection, and leaves it alone" with scenarios {
-  command =
-    each("export", "list", "refuted", "show 1", "search", "add -", "correct -", "proved 1 Bruns")
+  command = each(
+    "export",
+    "list",
+    "refuted",
+    "show 1",
+    "search",
+    "add -",
+    "correct -",
+    "proved 1 Bruns",
+    "reopen 1",
+    "theorems",
+  )
   with_collection(() => {
     rows = "name,dim,depth\nA,2,2\nB,3,1\n"
     _ = report_of("add", rows)
@@ -425,6 +476,7 @@ table Concurrent  | arguments: Str {
   search          | "search"
   export          | "export"
   proved          | "proved 1 Bruns"
+  reopen          | "reopen 1"
 }
 
 test "two commands at once act as if one ran after the other" (one: Concurrent, other: Concurrent)

@@ -105,6 +105,9 @@ fn totals(collection: Collection, effort: Effort) -> Text {
     "and then the budget ran out"
   }
 
+  standing = collection.conjectures.count(one => one.is_open())
+  theorems = collection.conjectures.count(one => one.is_theorem())
+  proved = if theorems > 0 { ", {theorems} proved" } else { "" }
   "Tried {effort.tried.with_noun("formula", "formulas")}, {reach}.\n"
-    + "{collection.standing().size} standing, {collection.refuted().size} refuted.\n"
+    + "{standing} standing, {collection.refuted().size} refuted{proved}.\n"
 }

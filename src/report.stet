@@ -24,7 +24,7 @@ pub fn position_of(id: Str, collection: Collection) -> Int? {
 }
 
 pub fn standing(collection: Collection) -> Text {
-  positions = collection.positions_where(at => collection.conjectures[at].is_standing())
+  positions = collection.positions_where(at => collection.conjectures[at].is_open())
   if positions.is_empty() { return "No conjecture is standing.\n" }
   entries(collection, most_equalities_first(collection, positions))
 }
@@ -32,6 +32,12 @@ pub fn standing(collection: Collection) -> Text {
 pub fn refuted(collection: Collection) -> Text {
   positions = collection.positions_where(at => not collection.conjectures[at].is_standing())
   if positions.is_empty() { return "No conjecture is refuted.\n" }
+  entries(collection, positions)
+}
+
+pub fn theorems(collection: Collection) -> Text {
+  positions = collection.positions_where(at => collection.conjectures[at].is_theorem())
+  if positions.is_empty() { return "No theorem is recorded.\n" }
   entries(collection, positions)
 }
 

@@ -4,6 +4,9 @@ import ./formula { Binary, Formula, Unary }
 // A formula's length counts its properties, constants and operations, so a + b - 1 is this long.
 pub const max_length = 5
 
+// The search only divides by 2.
+const unary_operations: List<Unary> = [:half_down, :half_up, :square]
+
 // `by_length[n]` has the formulas of length n. The list is complete unless the budget ran out.
 pub data Candidates { by_length: List<List<Formula>>, count: Int, is_complete: Bool }
 
@@ -50,7 +53,7 @@ fn each_of_length<E>(
   }
 
   for operand in shorter[length - 1] {
-    for operation in Unary.all {
+    for operation in unary_operations {
       if can_apply(operation, operand) { offer(:unary(operation, copy operand)) }
     }
   }

@@ -78,8 +78,11 @@ fn model_formulas(parts: Int) -> List<Formula> {
     return names.map(name => Formula.property(name)) + [0, 1, 2].map(n => Formula.constant(n))
   }
 
-  var built = model_formulas(parts - 1)
-    .flat_map(operand => Unary.all.map(operation => Formula.unary(operation, operand)))
+  var built = model_formulas(parts - 1).flat_map(
+    operand => [Unary.half_down, :half_up, :square].map(
+      operation => Formula.unary(operation, operand)
+    )
+  )
   for left_parts in 1..parts - 1 {
     for left in model_formulas(left_parts) {
       for right in model_formulas(parts - 1 - left_parts) {

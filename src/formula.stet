@@ -10,8 +10,11 @@ pub type Formula =
   | unary(Unary, Formula)
   | binary(Binary, Formula, Formula)
 
-pub type Unary = half_down | half_up | square
+pub type Unary = half_down | half_up | square | divide_down(Divisor) | divide_up(Divisor)
 pub type Binary = plus | minus | times | least | greatest
+
+// A half is always saved as `half_down` or `half_up`, so that it has just one spelling.
+pub type Divisor = Int where it >= 1 and it != 2
 
 // What a formula means in mathematics. It has no value if a property that it names is missing.
 pub spec fn Formula.exact(self, example: Example) -> Int? {
@@ -29,6 +32,8 @@ spec fn Unary.exact(self, n: Int) -> Int {
     :half_down => n.floor_div(2)
     :half_up => n - n.floor_div(2)
     :square => n * n
+    :divide_down(divisor) => n.floor_div(divisor)
+    :divide_up(divisor) => -(-n).floor_div(divisor)
   }
 }
 
@@ -62,7 +67,16 @@ fn Unary.apply(self, n: Integer) -> Integer {
     :half_down => n.shr(1)
     :half_up => n.add_int(1).shr(1)
     :square => n.mul(n)
+    :divide_down(divisor) => floor_div(n, divisor)
+    :divide_up(divisor) => floor_div(n.neg(), divisor).neg()
   }
+}
+
+fn floor_div(n: Integer, divisor: Divisor) -> Integer {
+  claim result.value() == n.value().floor_div(divisor)
+
+  division = n.div_rem_floor(Integer.from_int(divisor)) else panic("a divisor isn't 0")
+  division.quotient
 }
 
 fn Binary.apply(self, a: Integer, b: Integer) -> Integer {
@@ -113,6 +127,8 @@ pub Formula is Shown {
       :constant(n) => "{n}"
       :unary(:half_down, operand) => "floor({operand.as_factor()} / 2)"
       :unary(:half_up, operand) => "ceil({operand.as_factor()} / 2)"
+      :unary(:divide_down(divisor), operand) => "floor({operand.as_factor()} / {divisor})"
+      :unary(:divide_up(divisor), operand) => "ceil({operand.as_factor()} / {divisor})"
       :unary(:square, operand) => if operand is :property(_) {
         "{operand}^2"
       } else {

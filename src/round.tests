@@ -30,6 +30,8 @@ fn model_value(formula: Formula, facts: Facts) -> Int? {
         :half_down => n >> 1
         :half_up => -(-n >> 1)
         :square => n * n
+        :divide_down(divisor) => n / divisor - Int(n % divisor < 0)
+        :divide_up(divisor) => n / divisor + Int(n % divisor > 0)
       }
     }
     :binary(operation, left, right) => {

@@ -51,13 +51,35 @@ pub fn in_line(name: Str) -> Text {
   if is_persian { "{name}\u{200e}" } else { name }
 }
 
-// Puts a column's name in quotes if it could be mistaken for part of a formula.
+// Puts a column's name in quotes if it wouldn't be read back from a statement without them.
 pub fn in_formula(name: Str) -> Text {
-  is_ambiguous = name.find_in(formula_signs) is not none or name.get(0) is some('0'..='9')
-  if is_ambiguous { "\"{in_line(name)}\"" } else { in_line(name) }
+  is_plain = leading_name(name) == name and trimmed(name) == name and not is_keyword(name)
+  if is_plain { in_line(name) } else { "\"" + in_line(name).replace("\"", "\"\"") + "\"" }
 }
 
-const formula_signs = ascii_set(" +-*/^,<>=")
+pub fn is_keyword(word: Str) -> Bool { word is "if" | "and" | "not" }
+
+// Returns the longest name without quotes that the text starts with. That takes in parentheses if
+// they close before the next space or sign, so it's all of `reg(I)`, but just the min of
+// `min(a,b)`.
+pub fn leading_name(text: Str) -> Str {
+  if text.get(0) is some('0'..='9' | '(') { return "" }
+  var scanned = 0, depth = 0, end = 0
+  for character in text.chars {
+    if character.is_space() or is_sign(character) { break }
+    if character == '(' { depth += 1 }
+    if character == ')' { depth -= 1 }
+    if depth < 0 { break }
+    scanned += character.utf8_size()
+    if depth == 0 { end = scanned }
+  }
+
+  text[..end]
+}
+
+fn is_sign(character: Char) -> Bool {
+  character is '+' | '-' | '*' | '/' | '^' | ',' | '<' | '>' | '=' | '"'
+}
 
 expect in_formula("reg(I)") == "reg(I)"
 expect in_formula("a-invariant") == `"a-invariant"`

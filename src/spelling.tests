@@ -48,3 +48,19 @@ test "inside a name, all of those count but a direction mark" {
   name = "نیم{unseen.typed}گروه"
   expect normalized(name) == if unseen is :mark { "نیمگروه" } else { name }
 }
+
+test "a name that can't be misread has no quotes" {
+  name =
+    each("min", "floor", "max(deg)", "f(g(x))y", "|G|", "h'", "b1", "notch", "Not", "a\u{200c}b")
+  expect in_formula(name) == name
+}
+
+test "a name that could be misread is quoted" {
+  name = each("not", "if", "and", "(a)", "a)", "min(a", "a)(b", "a\u{a0}b", "dim\u{200c}", "K(2,3)")
+  expect in_formula(name) == "\"{name}\""
+}
+
+test "a quote in a name is doubled" {
+  expect in_formula(`"2"`) == `"""2"""`
+  expect in_formula(`f"`) == `"f"""`
+}

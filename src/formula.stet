@@ -91,6 +91,36 @@ fn Binary.apply(self, a: Integer, b: Integer) -> Integer {
   }
 }
 
+// A sum prints alike however it's grouped, so this groups it as the search does, from the left.
+pub fn Formula.plus(self, other: Formula) -> Formula {
+  claim every example: Example {
+    result.exact(example) == Formula.binary(:plus, self, other).exact(example)
+  }
+
+  match other {
+    :binary(operation, left, right) if operation is :plus | :minus =>
+      :binary(operation, @plus(left), right)
+    else => :binary(:plus, copy self, other)
+  }
+}
+
+// So does a product. The search groups that from the left too, but after a leading constant.
+pub fn Formula.times(self, other: Formula) -> Formula {
+  claim every example: Example {
+    result.exact(example) == Formula.binary(:times, self, other).exact(example)
+  }
+
+  if self is :binary(:times, :constant(n), rest) {
+    return :binary(:times, :constant(n), rest.times(other))
+  }
+
+  if self is not :constant(_) and other is :binary(:times, left, right) {
+    return @times(left).times(right)
+  }
+
+  :binary(:times, copy self, copy other)
+}
+
 pub fn Formula.mentions(self, property: Str) -> Bool {
   claim every example: Example {
     if result and not example.values.has(property) { @exact(example) is none }

@@ -1,9 +1,6 @@
 // Saves a broken inequality by asking for a label.
 import ./example { Examples, labels_of }
-import ./statement { Condition, Statement }
-
-// With more conditions than this, an inequality is no longer simple.
-const max_conditions = 2
+import ./statement { Condition, Statement, max_conditions }
 
 // Returns a yes and a no for each label.
 pub fn conditions_of(examples: Examples) -> List<Condition> {

@@ -14,6 +14,9 @@ pub fn Direction.opposite(self) -> Direction {
   if self is :at_most { :at_least } else { :at_most }
 }
 
+// With more conditions than this, an inequality is no longer simple.
+pub const max_conditions = 2
+
 pub data Condition { label: Text, answer: Bool }
 
 pub data Statement {

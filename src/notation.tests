@@ -1,3 +1,7 @@
+import ./candidates
+import ./formula { Binary }
+import ./helpers { example_of }
+
 fn reprinted(text: Str) -> Text {
   parse(text).text() catch e { "{e}" }
 }
@@ -71,4 +75,131 @@ test "a formula may have 50 parts, and no more" {
 test "parentheses may nest to any depth" {
   expect bound("(".repeat(60_000) + "a" + ")".repeat(60_000)) == "a"
   expect parse("x <= " + each("(-", "(a+", "min(", "floor((").repeat(10_000)) fails :too_many_parts
+}
+
+test "every formula of the search's is read back as itself" {
+  for formula in candidates.list(["a", "b", "max", "not"], 10_000).by_length.join([]) {
+    expect parse("x <= {formula}").bound == formula
+  }
+}
+
+// Each step pushes a formula on a stack, or replaces the last one or two.
+type Step = a | b | constant(u8) | half | third | square | join(Binary)
+type Steps = List<Step> where it.size <= 24
+
+// Returns a formula in any grouping, and its text with every parenthesis.
+fn built(steps: [Step]) -> (Formula, Text) {
+  var stack = List<(Formula, Text)>()
+  for step in steps + [:join(:times), :join(:plus)] {
+    (top, text) = stack.last() else (Formula.property("c"), "c")
+    (under, under_text) = stack.get(stack.size - 2) else (Formula.constant(2), "2")
+    (used, next): (Int, (Formula, Text)) = match step {
+      :a => (0, (:property("a"), "a"))
+      :b => (0, (:property("b"), "b"))
+      :constant(n) => (0, (:constant(n), "{n}"))
+      :half => (1, (:unary(:half_up, top), "ceil(({text})/2)"))
+      :third => (1, (:unary(:divide_down(3), top), "floor(({text})/3)"))
+      :square if text.contains("^") => continue
+      :square => (1, (:unary(:square, top), "({text})^2"))
+      :join(operation) => (
+        2,
+        (
+          :binary(operation, under, top),
+          match operation {
+            :plus => "({under_text})+({text})"
+            :minus => "({under_text})-({text})"
+            :times => "({under_text})*({text})"
+            :least => "min({under_text},{text})"
+            :greatest => "max({under_text},{text})"
+          },
+        ),
+      )
+    }
+
+    stack.truncate(max(stack.size - used, 0))
+    stack.push(next)
+  }
+
+  stack[stack.size - 1]
+}
+
+test "formulas that print alike are read as one, which has their value" (
+  steps: Steps,
+  a: i8,
+  b: i8,
+) {
+  (formula, typed) = built(steps)
+  read = parse("x <= {typed}").bound
+  expect read.text() == formula.text()
+  expect parse("x <= {formula}").bound == read
+  example = example_of("a={a} b={b} c=7")
+  expect read.evaluate(example) == formula.evaluate(example)
+}
+
+const name_pieces: List<Str> = [
+  "a",
+  "not",
+  "if",
+  "and",
+  "min",
+  "floor",
+  "(",
+  ")",
+  "\"",
+  "2",
+  " ",
+  "\u{a0}",
+  "-",
+  ",",
+  "/",
+  "<=",
+  "^",
+  "عمق",
+  "\u{200c}",
+  "\u{338}",
+]
+
+type Pieces = List<u8> where it.size <= 5
+
+fn expect_name_reads_back(name: Text, other: Text) {
+  if name.is_empty() or other.is_empty() or name == other { return }
+  named = Formula.property(name)
+  for bound in [
+    named,
+    :binary(:least, named, :unary(:square, named)),
+    :unary(:half_down, :binary(:minus, named, named)),
+  ] {
+    for answer in [true, false] {
+      statement = Statement { target: other, direction: :at_least, bound }
+        .with_condition(Condition { label: name, answer })
+        .with_condition(Condition { label: other, answer })
+      expect parse(statement.text()) == statement
+    }
+  }
+}
+
+test "every short name is read back from a statement" {
+  for first in name_pieces + [""] {
+    for second in name_pieces + [""] {
+      for third in name_pieces {
+        expect_name_reads_back(normalized("{first}{second}{third}"), "x")
+      }
+    }
+  }
+}
+
+test "so are longer ones" (one: Pieces, other: Pieces, rest: Text) {
+  names =
+    [one, other].map(pieces => pieces.map(at => name_pieces[Int(at) % name_pieces.size]).join(""))
+  expect_name_reads_back(normalized(names[0]), normalized(names[1] + rest))
+}
+
+test "whatever is accepted is printed in a form that means the same" (
+  position: u8,
+  inserted: Text,
+) {
+  var text = `"a b" <= -floor((n + 1) / 3) * min(reg(I), 2)^2 if chordal and not cm`
+  text.insert(Int(position) % text.size, inserted)
+  statement = parse(text) catch NotationError(_) { return }
+  expect parse(statement.text()) == statement
 }

@@ -1,5 +1,6 @@
 // The group's examples and conjectures. Only this module can change them, so its claims hold
 // whatever the search proposes.
+import ./columns { check_columns, names_saved_columns }
 import ./example { Examples }
 import ./rows {
   Rows, can_add, can_correct, is_addition, is_correction, starts_no_column, with_additions,
@@ -11,7 +12,8 @@ import ./statement { Statement }
 pub data Conjecture {
   statement: Statement,
   counterexample: Text?,
-  source: Text? = none,  // where it's proved, if it's a theorem
+  source: Text? = none,     // where it's proved, if it's a theorem
+  is_stated: Bool = false,  // whether the group has entered it
 }
 
 // A theorem stands too, though reports list and count it apart.
@@ -109,7 +111,7 @@ pub fn Collection.add(edit self, rows: Rows) {
   claim if succeeds { is_addition(@examples, old @examples, rows) }
 
   // Every conjecture is kept, and every refuted one keeps its counterexample.
-  claim @conjectures.size == old @conjectures.size and @keeps_marks(old self)
+  claim @conjectures.size == old @conjectures.size and @keeps_marks(old self, stated: none)
   claim every at, was in old @conjectures {
     @conjectures[at].statement == was.statement
       and (was.is_standing() or @conjectures[at].counterexample == was.counterexample)
@@ -140,7 +142,7 @@ pub fn Collection.correct(edit self, rows: Rows) {
   claim if succeeds { starts_no_column(@examples, old @examples) }
 
   // A refuted conjecture keeps its counterexample, unless that's one of the corrected examples.
-  claim @conjectures.size == old @conjectures.size and @keeps_marks(old self)
+  claim @conjectures.size == old @conjectures.size and @keeps_marks(old self, stated: none)
   claim every at, was in old @conjectures {
     @conjectures[at].statement == was.statement
       and if was.counterexample is some(name) {
@@ -175,6 +177,42 @@ pub fn Collection.propose(edit self, statement: Statement) -> Bool {
   true
 }
 
+// Marks the statement as the group's own, and returns its position. If it's new, it takes the next
+// one, whether or not it fits.
+pub fn Collection.state(edit self, statement: Statement) -> Int {
+  spec is_known = any known in old @conjectures { known.statement == statement }
+  claim succeeds == (is_known or names_saved_columns(statement, old @examples))
+  claim identical(@examples, old @examples)
+  claim if fails { @conjectures == old @conjectures }
+  claim if succeeds {
+    @conjectures.get(result) is some(now) and now.statement == statement and now.is_stated
+  }
+
+  // One that's known is only marked.
+  claim if succeeds and is_known {
+    (old @conjectures).get(result) is some(was)
+      and @conjectures
+        == (old @conjectures).with_item_at(result, Conjecture { ..was, is_stated: true })
+  }
+
+  claim if succeeds and not is_known {
+    result == old @conjectures.size
+      and @conjectures == old @conjectures + [@conjectures[result]]
+      and not @conjectures[result].is_theorem()
+      and is_earliest(@conjectures[result].counterexample, statement, @examples)
+  }
+
+  if @conjectures.find_where(known => known.statement == statement) is some(at) {
+    @conjectures[at].is_stated = true
+    return at
+  }
+
+  check_columns(statement, @examples)
+  counterexample = find_counterexample(statement, @examples)
+  @conjectures.push(Conjecture { statement, counterexample, is_stated: true })
+  @conjectures.size - 1
+}
+
 // Makes a standing conjecture a theorem, or replaces a theorem's source.
 pub fn Collection.mark_proved(edit self, at: Int, source: Str) {
   require 0 <= at < @conjectures.size
@@ -203,10 +241,12 @@ pub fn Collection.reopen(edit self, at: Int) {
   @conjectures[at].source = none
 }
 
-// True if every earlier conjecture is marked just as it was.
-pub spec fn Collection.keeps_marks(self, earlier: Collection) -> Bool {
+// True if every earlier conjecture is marked just as it was, apart from one that's been stated.
+pub spec fn Collection.keeps_marks(self, earlier: Collection, stated: Int?) -> Bool {
   every at, was in earlier.conjectures {
-    @conjectures.get(at) is some(now) and now.source == was.source
+    @conjectures.get(at) is some(now)
+      and now.source == was.source
+      and now.is_stated == (was.is_stated or stated == at)
   }
 }
 
@@ -289,8 +329,18 @@ fn Conjecture.retested(self, examples: Examples) -> Conjecture {
   Conjecture { ..self, counterexample: find_counterexample(@statement, examples) }
 }
 
+// True if no example before the counterexample breaks the statement.
+spec fn is_earliest(counterexample: Text?, statement: Statement, examples: Examples) -> Bool {
+  every at in 0..examples.size {
+    if statement.is_broken_by(examples.value_at(at)) {
+      any earlier in 0..=at { counterexample == examples.key_at(earlier) }
+    }
+  }
+}
+
 fn find_counterexample(statement: Statement, examples: Examples) -> Text? {
   claim Conjecture { statement, counterexample: result }.agrees_with(examples)
+  claim is_earliest(result, statement, examples)
 
   for name, example in examples {
     if statement.verdict(example) is :broken { return name }

@@ -3,13 +3,16 @@ import cli
 import io
 import system
 import ./collection { Collection, Conjecture, MarkError, Miscomputed }
+import ./columns { ColumnError }
 import ./example { properties_of }
 import ./news
+import ./notation { NotationError }
 import ./report
 import ./round
 import ./rows { MergeError, Rows, is_addition, is_correction, starts_no_column }
 import ./sheet
 import ./spelling { normalized, trimmed, unmarked }
+import ./statement { Statement }
 import ./store
 
 // Nothing is written but the collection, and only by `run`, whose claims say what may be saved.
@@ -26,6 +29,7 @@ type Command =
   | add(file: cli.FileOrDash, Search)      // add a CSV file's rows and labels, and search
   | correct(file: cli.FileOrDash, Search)  // replace saved values (? erases one), and search
   | search(Search)                         // search without new rows
+  | state(text: cli.AnyText)               // enter a statement, such as "depth >= dim if cm"
   | proved(id: Text, source: Text)         // mark a standing conjecture as a theorem
   | reopen(id: Text)                       // make a theorem an ordinary conjecture again
   | list                                   // list the standing conjectures
@@ -72,12 +76,18 @@ fn run(path: Path, command: Command) -> Text {
       :reopen(_) => last position_named returned at
         and now.conjectures
           == was.conjectures.with_item_at(at, Conjecture { ..was.conjectures[at], source: none })
-      else => now.keeps_marks(was)
+      :state(_) => last round.state returned at and now.keeps_marks(was, stated: at)
+      else => now.keeps_marks(was, stated: none)
     }
   }
 
   // A change is only reported once it's saved, and the other commands save nothing.
-  claim if command is :add(_, _) | :correct(_, _) | :search(_) | :proved(_, _) | :reopen(_) {
+  claim if command is :add(_, _)
+      | :correct(_, _)
+      | :search(_)
+      | :state(_)
+      | :proved(_, _)
+      | :reopen(_) {
     fails or store.update(path: path) returned _
   } else {
     store.update never called
@@ -106,6 +116,7 @@ fn run(path: Path, command: Command) -> Text {
       check_exists(path)
       revise(path, search, corrects: false, (edit _collection) => {})
     }
+    :state(text) => state(path, text.text())
     :proved(id, source) =>
       mark(path, id, (edit collection, at) => { collection.mark_proved(at, source_from(source)) })
     :reopen(id) => mark(path, id, (edit collection, at) => collection.reopen(at))
@@ -147,6 +158,28 @@ fn revise(
     effort = round.conjecture(edit collection, before, search.budget, without)
     news.describe(before, collection, effort, corrects)
   })
+}
+
+// Enters a statement, and shows it and any new rescue.
+fn state(path: Path, typed: Str) -> Text {
+  check_exists(path)
+  store.update(path, (edit collection) => {
+    known = collection.conjectures.size
+    at = round.state(edit collection, statement_from(typed, collection))
+    shown = collection.positions_where(other => other == at or other >= known)
+    shown.map(position => report.in_full(collection, position)).join("")
+  })
+}
+
+// What's pasted is looked up before it's read, since an older collection may have a name that
+// today's rules would spell another way.
+fn statement_from(typed: Str, collection: Collection) -> Statement {
+  pasted = unmarked(typed)
+  for saved in collection.conjectures {
+    if unmarked(saved.statement.text()) == trimmed(pasted) { return saved.statement }
+  }
+
+  notation.parse(typed)
 }
 
 // Changes how one conjecture is marked, and shows it.
@@ -212,6 +245,12 @@ fn main() -> u8 {
       sheet.SheetError(error) => report_error(1, error.text())
       MergeError(error) => report_error(1, explain(error))
       Miscomputed(error) => report_miscomputed(error)
+      NotationError(error) => report_error(1, error.text())
+      ColumnError(:no_value(column)) => report_error(1, "no saved example has a value for {column}")
+      ColumnError(:not_a_property(column)) =>
+        report_error(1, "{column} is yes or no, so it can only be a condition")
+      ColumnError(:not_a_label(column)) =>
+        report_error(1, "{column} is a number, so it can't be a condition")
       MarkError(:refuted(at, name)) => report_error(1, "{report.id_of(at)} is refuted by {name}")
       MarkError(:not_a_theorem(at)) => report_error(1, "{report.id_of(at)} isn't a theorem")
       SourceError(:blank) => report_error(1, "the source is blank. Say where it's proved")

@@ -403,6 +403,79 @@ test "a theorem that's reopened can be refuted" with scenarios {
   })
 }
 
+fn stating(text: Str) -> Text { shlex.join(["state", text]) }
+
+test "a statement takes the next number, sharp or not, and then falls like any other"
+    with scenarios {
+  with_collection(() => {
+    expect run_command(stating("dim<=2*depth-1")) == CommandResult {
+      stdout: "(3)   dim <= 2 * depth - 1\n        stated; fits 2 examples; never equal\n",
+    }
+
+    printed = run_command("add second.csv --budget 0").stdout
+    expect printed.contains("(3)   dim <= 2 * depth - 1\n        stated; refuted by two planes,")
+    expect printed.contains("(5)   dim <= 2 * depth - 1 if cm\n        rescues (3);")
+    expect run_command("correct mended.csv --budget 0").stdout
+      .contains("(3)   dim <= 2 * depth - 1\n        stated; fits 3 examples;")
+  })
+}
+
+test "a broken statement is refuted by the earliest example, and rescued once" with scenarios {
+  with_collection(() => {
+    expect run_command("add - --budget 0", input: second + "fat line,0,1,no\n").exit_code == 0
+    refuted = "(4)   depth >= 2\n        stated; refuted by two planes, where depth is 1 and the bound is 2\n"
+    rescued = "(5)   depth >= 2 if cm\n        rescues (4); fits 2 examples; equal in 1: plane\n"
+    expect run_command(stating("depth >= 2")) == CommandResult { stdout: refuted + rescued }
+    expect run_command(stating("depth >= (2)")) == CommandResult { stdout: refuted }
+
+    // This one's rescue stands already.
+    expect run_command(stating("depth >= dim if cm")).stdout.starts_with("(6) ")
+    expect run_command(stating("depth >= dim")).stdout.lines().size == 2
+    expect_refusal("show 8", "there's no conjecture 8")
+  })
+}
+
+test "a statement that prints as a saved one is that one, even if a column was erased"
+    with scenarios {
+  with_collection(() => {
+    expect run_command("proved 2 Bruns").exit_code == 0
+    expect run_command("correct - --budget 0", input: "name,dim\nplane,?\nspace,?\n").exit_code == 0
+    expect run_command(stating("dim<=(depth)")).stdout
+      == "(1)   dim <= depth\n        stated; fits 0 examples; never equal\n"
+    expect run_command(stating("depth <= dim")).stdout.contains("\n        proved (Bruns); fits 0")
+    expect run_command("reopen 2").stdout.contains("\n        stated; fits 0")
+    expect_refusal(stating("depth >= dim"), "no saved example has a value for dim")
+  })
+}
+
+test "a statement with a mistake is refused" with scenarios {
+  with_collection(() => {
+    expect_refusal(
+      stating("depth <= dim +"),
+      "expected a property, a number or `(`, but the statement ended",
+    )
+    expect_refusal(stating("-depth <= dim"), "expected a property, but found `-depth <= dim`")
+    for text in ["Dim <= 3", "depth <= 1 + min(dim, Dim^2)", "depth <= dim if cm and not Dim"] {
+      expect_refusal(stating(text), "no saved example has a value for Dim")
+    }
+
+    for text in ["cm <= 1", "depth <= dim - cm"] {
+      expect_refusal(stating(text), "cm is yes or no, so it can only be a condition")
+    }
+
+    expect_refusal(stating("depth <= 3 if dim"), "dim is a number, so it can't be a condition")
+    expect run_command("-c typo state 'dim <= 3'") == refusal(2, "\"typo\": no such file or folder")
+  })
+}
+
+test "the deepest formula is saved and read back" with scenarios {
+  with_collection(() => {
+    text = "depth <= " + "ceil(".repeat(49) + "dim" + " / 1)".repeat(49)
+    expect run_command(stating(text)).exit_code == 0
+    expect run_command("show 3").stdout.starts_with("(3)   {text}\n        stated; fits 2 examples")
+  })
+}
+
 test "a file that isn't a collection is left alone" with scenarios {
   with_collection(() => {
     expect run_command("-c first.csv add second.csv")
@@ -424,6 +497,7 @@ test "every command refuses a damaged collection, and leaves it alone" with scen
     "proved 1 Bruns",
     "reopen 1",
     "theorems",
+    "state 'dim <= 3'",
   )
   with_collection(() => {
     rows = "name,dim,depth\nA,2,2\nB,3,1\n"
@@ -477,6 +551,7 @@ table Concurrent  | arguments: Str {
   export          | "export"
   proved          | "proved 1 Bruns"
   reopen          | "reopen 1"
+  state           | "state 'depth >= 2'"
 }
 
 test "two commands at once act as if one ran after the other" (one: Concurrent, other: Concurrent)

@@ -54,7 +54,7 @@ pub fn parse(typed: Str) -> Statement {
   statement
 }
 
-fn with_next_condition(statement: Statement, edit reader: Reader) -> Statement {
+fn with_next_condition(take statement: Statement, edit reader: Reader) -> Statement {
   answer = not reader.eat_keyword("not")
   label = reader.name("a label")
   if statement.conditions.size == max_conditions { fail NotationError.too_many_conditions }

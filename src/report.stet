@@ -62,7 +62,11 @@ fn entry(collection: Collection, at: Int, max_names: Size) -> Text {
   conjecture = collection.conjectures[at]
   statement = conjecture.statement
   if conjecture.counterexample is some(name) {
-    return with_remark(collection, at, refutation(statement, name, collection.examples))
+    return with_remark(
+      collection,
+      at,
+      mark_of(conjecture) + refutation(statement, name, collection.examples),
+    )
   }
 
   fits = collection.examples.count((_, example) => statement.verdict(example) is :strict | :equal)
@@ -80,7 +84,8 @@ fn entry(collection: Collection, at: Int, max_names: Size) -> Text {
 }
 
 fn mark_of(conjecture: Conjecture) -> Text {
-  if conjecture.source is some(source) { "proved ({source}); " } else { "" }
+  if conjecture.source is some(source) { return "proved ({source}); " }
+  if conjecture.is_stated { "stated; " } else { "" }
 }
 
 pub fn with_remark(collection: Collection, at: Int, remark: Str) -> Text {

@@ -1,11 +1,11 @@
 // What each run does once its rows are in: rescue what they broke, and look for new bounds.
 import ./candidates
 import ./collection { Collection, Conjecture }
-import ./example { properties_of }
+import ./example { Examples, properties_of }
 import ./rescue { conditions_of, rescues }
 import ./search { find_bounds }
 import ./sharpness { each_is_sharper, is_sharper_somewhere, sharper_than_fewer }
-import ./statement { Statement }
+import ./statement { Condition, Statement }
 
 // How many formulas were tried, and whether those were all of the short ones.
 pub data Effort { tried: Int, is_complete: Bool }
@@ -120,13 +120,56 @@ fn first_rescues(collection: Collection, before: Collection) -> List<Statement> 
   var found = List<Statement>()
   for at, was in before.conjectures {
     if not was.is_standing() or collection.conjectures[at].is_standing() { continue }
-    options = rescues(was.statement, conditions, collection.examples)
-    widest = options.first() else continue
-    if standing.any(known => widest.is_case_of(known)) { continue }
+    widest = widest_rescue(was.statement, conditions, standing, collection.examples) else continue
     if not found.any(known => widest.is_case_of(known)) { found.push(widest) }
   }
 
   found
+}
+
+// Returns none if there's no rescue, or if the widest already stands.
+fn widest_rescue(
+  fallen: Statement,
+  conditions: [Condition],
+  standing: [Statement],
+  examples: Examples,
+) -> Statement? {
+  claim if result is some(rescued) { rescued.is_case_of(fallen) }
+
+  options = rescues(fallen, conditions, examples)
+  widest = try options.first()
+  if standing.any(known => widest.is_case_of(known)) { none } else { widest }
+}
+
+// Enters the group's own statement, and returns its position. If it's new and is refuted, it's
+// rescued as if it had just fallen.
+pub fn state(edit collection: Collection, statement: Statement) -> Int {
+  claim identical(collection.examples, old collection.examples)
+  claim collection.remembers(old collection, _ => false)
+  claim if succeeds { collection.keeps_marks(old collection, stated: result) }
+
+  // Nothing else is added but one rescue, which isn't marked.
+  claim if succeeds {
+    every at in old collection.conjectures.size..collection.conjectures.size {
+      at == result
+        or (at == result + 1
+          and result == old collection.conjectures.size
+          and collection.conjectures[at].statement.is_case_of(statement)
+          and collection.conjectures[at].is_open()
+          and not collection.conjectures[at].is_stated)
+    }
+  }
+
+  known = collection.conjectures.size
+  at = collection.state(statement)
+  if at < known or collection.conjectures[at].is_standing() { return at }
+  conditions = conditions_of(collection.examples)
+  if widest_rescue(statement, conditions, collection.standing(), collection.examples)
+      is some(widest) {
+    admit(edit collection, [widest])
+  }
+
+  at
 }
 
 fn admit(edit collection: Collection, statements: [Statement]) {

@@ -89,7 +89,7 @@ pub fn Statement.verdict(self, example: Example) -> Verdict {
 }
 
 // Conditions are kept in order of label, so that a statement has just one spelling.
-pub fn Statement.with_condition(self, condition: Condition) -> Statement {
+pub fn Statement.with_condition(take self, condition: Condition) -> Statement {
   Statement { ..self, conditions: (@conditions + [condition]).sorted_by(each => each.label[..]) }
 }
 

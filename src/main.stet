@@ -32,15 +32,19 @@ type Command =
   | state(text: cli.AnyText)               // enter a statement, such as "depth >= dim if cm"
   | proved(id: Text, source: Text)         // mark a standing conjecture as a theorem
   | reopen(id: Text)                       // make a theorem an ordinary conjecture again
-  | list                                   // list the standing conjectures
+  | list(Listing)                          // list the standing conjectures
   | theorems                               // list the theorems, with their sources
-  | refuted                                // list the refuted ones, with their counterexamples
+  | refuted(Listing)                       // list the refuted ones, with their counterexamples
   | show(id: Text)                         // show one by its number, with all its equality cases
   | export                                 // print the saved examples as CSV
 
 data Search {
   budget: Size = 20_000,  // try at most this many formulas
   without: List<Text>,    // leave this property out of the search
+}
+
+data Listing {
+  stated: Bool,  // only those that were entered with `state`
 }
 
 Options is cli.Cli { collection as "-c --collection FILE", command as "COMMAND" }
@@ -120,9 +124,9 @@ fn run(path: Path, command: Command) -> Text {
     :proved(id, source) =>
       mark(path, id, (edit collection, at) => { collection.mark_proved(at, source_from(source)) })
     :reopen(id) => mark(path, id, (edit collection, at) => collection.reopen(at))
-    :list => report.standing(store.load(path))
+    :list(listing) => report.standing(store.load(path), only_stated: listing.stated)
     :theorems => report.theorems(store.load(path))
-    :refuted => report.refuted(store.load(path))
+    :refuted(listing) => report.refuted(store.load(path), only_stated: listing.stated)
     :show(id) => {
       collection = store.load(path)
       report.in_full(collection, position_named(id, collection))

@@ -468,6 +468,27 @@ test "a statement with a mistake is refused" with scenarios {
   })
 }
 
+fn listed_ids(command: Str) -> Text {
+  lines =
+    run_command(command).stdout.lines().filter(line => line.starts_with("(")).map(line => "{line}")
+  lines.map(line => line.cut(' ').0).join(" ")
+}
+
+test "the lists can be limited to what we stated" with scenarios {
+  with_collection(() => {
+    expect run_command("add second.csv --budget 0").exit_code == 0
+    expect run_command("list --stated").stdout == "No conjecture is standing.\n"
+    expect run_command("refuted --stated").stdout == "No conjecture is refuted.\n"
+    for text in ["dim <= 9", "dim >= 2", "depth >= 2", "depth >= 0"] {
+      expect run_command(stating(text)).exit_code == 0
+    }
+
+    expect run_command("proved 8 trivial").exit_code == 0
+    expect listed_ids("list") == "(2) (3) (5) (7) (4)" and listed_ids("list --stated") == "(5) (4)"
+    expect listed_ids("refuted") == "(1) (6)" and listed_ids("refuted --stated") == "(6)"
+  })
+}
+
 test "the deepest formula is saved and read back" with scenarios {
   with_collection(() => {
     text = "depth <= " + "ceil(".repeat(49) + "dim" + " / 1)".repeat(49)

@@ -23,22 +23,33 @@ pub fn position_of(id: Str, collection: Collection) -> Int? {
   if 1 <= number <= collection.conjectures.size { number - 1 } else { none }
 }
 
-pub fn standing(collection: Collection) -> Text {
-  positions = collection.positions_where(at => collection.conjectures[at].is_open())
+pub fn standing(collection: Collection, only_stated: Bool = false) -> Text {
+  positions = positions_to_list(collection, only_stated, one => one.is_open())
   if positions.is_empty() { return "No conjecture is standing.\n" }
   entries(collection, most_equalities_first(collection, positions))
 }
 
-pub fn refuted(collection: Collection) -> Text {
-  positions = collection.positions_where(at => not collection.conjectures[at].is_standing())
+pub fn refuted(collection: Collection, only_stated: Bool = false) -> Text {
+  positions = positions_to_list(collection, only_stated, one => not one.is_standing())
   if positions.is_empty() { return "No conjecture is refuted.\n" }
   entries(collection, positions)
 }
 
 pub fn theorems(collection: Collection) -> Text {
-  positions = collection.positions_where(at => collection.conjectures[at].is_theorem())
+  positions = positions_to_list(collection, only_stated: false, one => one.is_theorem())
   if positions.is_empty() { return "No theorem is recorded.\n" }
   entries(collection, positions)
+}
+
+fn positions_to_list(
+  collection: Collection,
+  only_stated: Bool,
+  is_wanted: fn(Conjecture) -> Bool,
+) -> List<Int> {
+  collection.positions_where(at => {
+    conjecture = collection.conjectures[at]
+    is_wanted(conjecture) and (conjecture.is_stated or not only_stated)
+  })
 }
 
 // Describes one conjecture, and names all of its equality cases.

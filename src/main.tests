@@ -5,6 +5,7 @@ import server/scenarios {
   CommandResult, check_all_or_nothing, check_concurrent, read_file, read_file_bytes, run_command,
   write_file,
 }
+import ./helpers { rows_of }
 
 const first = "name,depth,dim,cm\nplane,2,2,yes\nspace,3,3,yes\n"
 const second = "name,depth,dim,cm\ntwo planes,1,2,no\n"
@@ -564,6 +565,106 @@ test "a collection from before checksums opens, and is protected once it's saved
   })
 }
 
+// The last version without theorems wrote this. It has a property `not` and a label `and`.
+const unmarked_file = """
+  434f4e4ac502000000000000bfbdf91682cec4e2e2684141817c78684161c1766b41334162c1766b4135436e6f74
+  c1766b42333043616e64c16ae1014142817c78684161c1766b41374162c1766b4134436e6f74c1766b4235364361
+  6e64c16ae1014143817c78684161c1766b4231314162c1766b423133436e6f74c1766b4332303043616e64c16ae1
+  004144817c78684161c1766b422d354162c1766b4139436e6f74c1766b432d393043616e64c16ae101af029b9605
+  b28407185750287f28bac00ccb60c1b4ec024162e08407185750287f28bac00ccb60c29955c0c890c17bd4416141
+  62e08407185750287f28bac00ccba1025f9d6ae10043616e64c29955c0f0a6c17bd44162436e6f74e08407185750
+  287f28bac0993960c29955c0c890c29955c0f0a6c17bd441614162e08407185750287f28bac0993960c379b1c09e
+  78c17bd4436e6f74c1b4ec004161e08407185750287f28bac00ccb60c379b1c055cac1b4ec02c17bd441614162e0
+  8407185750287f28bac00ccb60c379b1c0d175c17bd4436e6f74c1b4ec024161e08407185750287f28bac09939a1
+  025f9d6ae10043616e64c379b1c0d802c17bd44161c1b4ec024162e08407185750287f28bac09939a1025f9d6ae1
+  0043616e64c379b1c055cac17bd44162c1b4ec024161e08407185750287f28bac0993960c29955c0f0a6c379b1c0
+  d802c17bd44161c1b4ec024162e08407185750287f28bac00ccb60c29955c04ed3c379b1c055cac1b4ec00c17bd4
+  41624161e08407185750287f28bac00ccb60c379b1c0d175c29955c0c890c17bd44162c17bd4436e6f744161e084
+  07185750287f28bac0993960c379b1c0ddb3c1b4ec02c379b1c0ddb3c17bd44161c17bd44162436e6f74e0840718
+  5750287f28bac0993960c379b1c055cac29955c04ed3c29955c0f0a6c17bd44162c1b4ec014161e0840718575028
+  7f28bac0993960c379b1c055cac379b1c0ddb3c1b4ec02c17bd44162c1b4ec014161e0
+  """
+
+test "a collection from before theorems opens, and all that it prints can be pasted"
+    with scenarios {
+  with_collection(() => {
+    write_file(
+      "conjectures.dat",
+      codec.from_hex(unmarked_file.replace("\n", "")) else panic("it's hex"),
+    )
+    expect run_command("export").stdout
+      == "name,a,b,not,and\nA,3,5,30,yes\nB,7,4,56,yes\nC,11,13,200,no\nD,-5,9,-90,yes\n"
+    expect run_command("show 3").stdout.starts_with(`(3)   "not" >= b^2 if not "and"`)
+    expect run_command(stating(`"not"<=(2*a)*b`)).stdout.starts_with(`(13)  "not" <= 2 * a * b`)
+    expect listed_ids("list --stated") == "(13)"
+    for id in 1..=15 {
+      shown = run_command("show {id}").stdout.replace("stated; ", "")
+      expect run_command(stating(shown.lines()[0][6..])).stdout
+        == shown.replace("\n        ", "\n        stated; ")
+    }
+
+    expect_refusal("show 16", "there's no conjecture 16")
+  })
+}
+
+test "a pasted statement means the same even if an old name ends in a half-space" {
+  var collection = Collection.new()
+  collection.add(rows_of("A: n=1 بعد=2 بعد\u{200c}=3"))
+  for name in ["بعد\u{200c}", "بعد"] {
+    expect collection.propose(Statement {
+      target: "n",
+      direction: :at_most,
+      bound: :property(name),
+    })
+  }
+
+  for saved in collection.conjectures {
+    expect statement_from(" {saved.statement} ", collection) == saved.statement
+  }
+
+  expect statement_from("n <= بعد\u{200c}", collection) == collection.conjectures[1].statement
+}
+
+test "a hunch becomes a theorem, catches a miscomputed row, and is reopened" with scenarios {
+  bound = "(1)   reg <= match\n        "
+  rescue = "(3)   reg <= floor((n + 1) / 3) if connected\n"
+    + "        rescues (2); fits 4 examples; equal in 4: P4, C5, P5, K3\n"
+  ending = "\nTried 0 formulas, and then the budget ran out.\n"
+  rows = """
+    name,n,reg,match,chordal,connected
+    P4,4,1,2,yes,yes
+    C5,5,2,2,no,yes
+    P5,5,2,2,yes,yes
+    K3,3,1,,yes,yes
+    2K2,4,2,2,yes,no
+    """
+  scenarios.run(main, autostart: false, () => {
+    expect run_command("add - --budget 0", input: rows).stdout
+      == "5 examples saved, 5 new.\nNew properties: match, n, reg\nNew labels: chordal, connected\n"
+        + "{ending}0 standing, 0 refuted.\n"
+    expect run_command(stating("reg<=match"))
+      == CommandResult { stdout: "{bound}stated; fits 4 examples; equal in 3: C5, P5, 2K2\n" }
+    expect run_command(stating("reg <= floor((n+۱)/3)")) == CommandResult {
+      stdout: "(2)   reg <= floor((n + 1) / 3)\n"
+        + "        stated; refuted by 2K2, where reg is 2 and the bound is 1\n{rescue}",
+    }
+
+    expect run_command("proved '(1)' 'the matching bound'").stdout
+      == "{bound}proved (the matching bound); fits 4 examples; equal in 3: C5, P5, 2K2\n"
+    expect_refusal(
+      "add - --budget 0",
+      miscomputed(["K3 breaks (1)"]),
+      input: "name,n,reg,match\nC4,4,1,2\nK3,,,0\n",
+    )
+    expect run_command("add - --budget 0", input: "name,match\nK3,1\n").stdout
+      == "5 examples saved, 0 new.\n\nNew equality cases\n{bound}now also equal in K3\n"
+        + "{ending}1 standing, 1 refuted, 1 proved.\n"
+    expect run_command("list").stdout == rescue
+    expect run_command("reopen 1").stdout
+      == "{bound}stated; fits 5 examples; equal in 4: C5, P5, K3, 2K2\n"
+  })
+}
+
 table Concurrent  | arguments: Str {
   add             | "add second.csv"
   add_conflicting | "add mended.csv"
@@ -590,4 +691,17 @@ test "a correction, a search and a first run are saved whole or not at all too" 
     write_file("lower.csv", "name,depth\nplane,1\nspace,?\n")
     check_all_or_nothing(command)
   })
+}
+
+test "so are a statement with its rescue, and a theorem's mark" with scenarios {
+  command = each("state 'depth >= 2'", "proved 3 Herzog", "reopen 2")
+  with_collection(() => {
+    expect run_command("add second.csv --budget 0").exit_code == 0
+    expect run_command("proved 2 Bruns").exit_code == 0
+    check_all_or_nothing(command)
+  })
+}
+
+test "a proof and a counterexample that arrive together take turns" with scenarios {
+  with_collection(() => check_concurrent("proved 1 Bruns", "add second.csv"))
 }

@@ -1,8 +1,10 @@
 import big { Integer }
 import random
+import ./collection { Miscomputed }
 import ./example { Value }
 import ./formula { Formula }
 import ./helpers { depth_at_least_dim, rows_of }
+import ./notation
 import ./rows { Row, Rows }
 import ./statement { Direction }
 
@@ -105,24 +107,129 @@ type Small = Int where -3 <= it <= 6
 data Step { name: Name, a: Small?, b: Small?, c: Small?, x: Bool?, y: Bool?, corrects: Bool }
 type Steps = List<Step> where it.size <= 12
 
+fn Step.cells(self) -> List<(Str, Int?)> {
+  [("a", @a), ("b", @b), ("c", @c), ("x", @x.map(yes => Int(yes))), ("y", @y.map(yes => Int(yes)))]
+}
+
 test "every run keeps the rules, as a plain model judges them" (steps: Steps, budget: u8) {
   var collection = Collection.new(), model = Map<Text, Facts>()
   for step in steps {
-    cells: List<(Str, Int?)> = [
-      ("a", step.a),
-      ("b", step.b),
-      ("c", step.c),
-      ("x", step.x.map(yes => Int(yes))),
-      ("y", step.y.map(yes => Int(yes))),
-    ]
-
     corrects = step.corrects and model.has(step.name.name)
     var rows = Rows()
-    rows[step.name.name] = row_for(edit model, step.name.name, cells, corrects)
+    rows[step.name.name] = row_for(edit model, step.name.name, step.cells(), corrects)
     before = collection
     if corrects { collection.correct(rows) } else { collection.add(rows) }
     check_round(edit collection, before, model, budget, without: [])
   }
+}
+
+// The search can find some of these too.
+const hunches: List<Str> = [
+  "a <= b",
+  "a <= b if x",
+  "c >= a + (b - 9)",
+  "c <= (2 * a) * b",
+  "b >= floor((a - c) / 3) if not y",
+  "a <= min(b^2, ceil(c / 4) + 5)",
+  "b >= -3 if y and x",
+]
+
+type Action = enter(Step) | state(u8) | proved(u8) | reopen(u8)
+type Actions = List<Action> where it.size <= 16
+
+test "statements and theorems keep the rules, as the model judges them" (
+  actions: Actions,
+  budget: u8,
+) {
+  var collection = Collection.new(), model = Map<Text, Facts>()
+  var stated = Set<Text>(), theorems = Set<Int>()
+  start = Step { name: :p, a: 1, b: 2, c: 3, x: true, y: false, corrects: false }
+  for action in [Action.enter(start), :state(0)] + actions {
+    match action {
+      :enter(step) => check_step(edit collection, edit model, step, theorems, budget)
+      :state(choice) => {
+        statement = notation.parse(hunches[Int(choice) % hunches.size])
+        if check_state(edit collection, model, statement) { stated.add(statement.text()) }
+      }
+      :proved(choice) => {
+        at = Int(choice) % collection.conjectures.size
+        if model.any((_, facts) => model_breaks(collection.conjectures[at].statement, facts)) {
+          expect collection.mark_proved(at, "a book") fails :refuted(_, _)
+        } else {
+          collection.mark_proved(at, "a book")
+          theorems.add(at)
+        }
+      }
+      :reopen(choice) => {
+        at = Int(choice) % collection.conjectures.size
+        if theorems.has(at) {
+          collection.reopen(at)
+        } else {
+          expect collection.reopen(at) fails :not_a_theorem(_)
+        }
+
+        theorems.swap_remove(at)
+      }
+    }
+
+    texts = collection.conjectures.map(one => one.statement.text())
+    expect Set.of(texts).size == texts.size
+    for at, one in collection.conjectures {
+      expect one.is_stated == stated.has(texts[at]) and one.is_theorem() == theorems.has(at)
+    }
+  }
+}
+
+// Expects the row to be refused just if it would leave a theorem broken.
+fn check_step(
+  edit collection: Collection,
+  edit model: Map<Text, Facts>,
+  step: Step,
+  theorems: Set<Int>,
+  budget: Size,
+) {
+  name = step.name.name
+  corrects = step.corrects and model.has(name)
+  var merged = copy model, rows = Rows()
+  rows[name] = row_for(edit merged, name, step.cells(), corrects)
+  before = collection
+  broken =
+    theorems.keys().filter(at => model_breaks(before.conjectures[at].statement, merged[name]))
+  {
+    if corrects { collection.correct(rows) } else { collection.add(rows) }
+  } catch Miscomputed(error) {
+    expect error.breaches.keys() == [name] and error.breaches[name] == broken.sorted()
+    expect collection == before
+    return
+  }
+
+  expect broken == []
+  model = merged
+  check_round(edit collection, before, model, budget, without: [])
+}
+
+// Returns whether the statement was accepted.
+fn check_state(edit collection: Collection, model: Map<Text, Facts>, statement: Statement) -> Bool {
+  before = collection
+  known = before.conjectures.find_where(one => one.statement.text() == statement.text())
+  erased: List<Text> = ["a", "b", "c", "x", "y"]
+    .filter(name => not model.any((_, facts) => facts.has(name)))
+    .map(name => "{name}")
+  if known is none and model_names_any(statement, erased) {
+    expect state(edit collection, statement) fails :no_value(_)
+    expect collection == before
+    return false
+  }
+
+  at = state(edit collection, statement)
+  expect at == (known else before.conjectures.size)
+  earliest = model.keys().first_where(name => model_breaks(statement, model[name]))?.text()
+  if known is none { expect collection.conjectures[at].counterexample == earliest }
+  if known is not none {
+    expect collection.conjectures.size == before.conjectures.size
+  }
+
+  true
 }
 
 const property_names: List<Str> = ["a", "b", "c", "d", "e", "f"]

@@ -65,3 +65,15 @@ assert not is_standing() and "refuted by last," in run("refuted")
 corrections = {f"E{i}": drawn_row(i, i + 1) for i in range(0, 2500, 2)}
 send("correct", corrections | {"last": drawn_row(0, 0)})
 assert is_standing()
+
+# A refusal names every example that breaks a theorem, however many there are.
+number = run("state", "a <= b").split()[0]
+run("proved", number, "a book")
+rows = "name,a,b\n" + "".join(f"wrong{i},1,0\n" for i in range(20000))
+command = [os.environ["PROGRAM"], "add", "-"]
+refused = subprocess.run(command, input=rows, text=True, capture_output=True)
+assert refused.returncode == 1
+assert refused.stderr.splitlines()[1:-1] == [f"  wrong{i} breaks {number}" for i in range(20000)]
+
+# This is about as long as an argument can be.
+assert run("state", "a <= " + "(" * 60000 + "b" + ")" * 60000).startswith(number)

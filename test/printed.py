@@ -63,3 +63,33 @@ for scale in [1, 1, 10**30]:
 
 for line, evidence in entries("refuted"):
     assert slacks(line)[re.search(r"refuted by (\w+)", evidence)[1]] < 0, line
+
+
+def drawn_formula(depth):
+    """Leaves most of the grouping to precedence."""
+    if depth == 0:
+        return rng.choice(["b", "c", "d", "e^2", "3", "1000000000"])
+    shape = rng.choice(
+        ["{}+{}", "{}-{}", "{}*{}", "({})*{}", "{1}-({0})", "(-{})", "min({},{})", "max({},{})"]
+        + ["floor(({})/3)", "ceil(b*({})/1000000000)", "ceil(({})/2)"]
+    )
+    return shape.format(drawn_formula(depth - 1), drawn_formula(rng.randrange(depth)))
+
+
+# What's stated means to the program what it means to Python, and so does its printed form.
+for _ in range(150):
+    condition = rng.choice(["", " if x", " if not y and x"])
+    typed = f"a {rng.choice(['<=', '>='])} {drawn_formula(rng.randrange(5))}{condition}"
+    line, evidence = run("state", typed).splitlines()[:2]
+    room = slacks(f"(0) {typed}")
+    assert slacks(line) == room, typed
+    broken = [name for name, slack in room.items() if slack < 0]
+    assert (f"refuted by {broken[0]}," if broken else f"fits {len(room)} ex") in evidence, typed
+
+# Pasting a statement finds the conjecture that printed it.
+printed = [line for command in ["list", "refuted"] for line, _ in entries(command)]
+assert len({line.split(None, 1)[1] for line in printed}) == len(printed)
+for line in rng.sample(printed, 100):
+    statement = line.split(None, 1)[1]
+    for typed in [statement, statement.replace(" ", "  ")]:
+        assert run("state", typed).splitlines()[::2] == [line]

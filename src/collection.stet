@@ -283,6 +283,10 @@ pub fn Collection.refuted(self) -> List<Statement> {
 }
 
 pub fn Collection.positions_where(self, is_wanted: fn(Int) -> Bool) -> List<Int> {
+  claim every at: Int {
+    result.has(at) == (0 <= at < @conjectures.size and is_wanted(at))
+  }
+
   List.filled_by(@conjectures.size, at => at).filter(at => is_wanted(at))
 }
 
@@ -308,6 +312,10 @@ fn Collection.breaches_by(self, examples: Examples) -> Map<Text, List<Int>> {
   theorems = @positions_where(at => @conjectures[at].is_theorem())
   var breaches = Map<Text, List<Int>>()
   for name, example in examples {
+    invariant every listed, positions in breaches {
+      examples.has(listed) and not _rest.has(listed) and not positions.is_empty()
+    }
+
     broken = theorems.filter(at => @conjectures[at].statement.verdict(example) is :broken)
     if not broken.is_empty() { breaches[name] = broken }
   }

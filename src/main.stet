@@ -85,6 +85,17 @@ fn run(path: Path, command: Command) -> Text {
     }
   }
 
+  // Whatever else a command does, it can't turn a theorem into a guess.
+  claim before store.to_file(now) {
+    last store.from_file returned was and every at, one in was.conjectures {
+      if one.is_theorem() and command is not :reopen(_) {
+        now.conjectures.get(at) is some(kept)
+          and kept.is_theorem()
+          and kept.statement == one.statement
+      }
+    }
+  }
+
   // A change is only reported once it's saved, and the other commands save nothing.
   claim if command is :add(_, _)
       | :correct(_, _)

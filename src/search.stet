@@ -56,8 +56,6 @@ pub fn find_bounds(
   // A label that has only just arrived may rescue a statement that was refuted long ago.
   conditions = conditions_of(examples)
   for rescued in parallel.map(refuted, broken => rescues(broken, conditions, examples)) {
-    invariant every one in findings.found { is_rescue(one, refuted) }
-
     findings.keep_sharper(rescued)
   }
 

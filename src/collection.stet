@@ -338,7 +338,7 @@ fn Conjecture.retested(self, examples: Examples) -> Conjecture {
 }
 
 // True if no example before the counterexample breaks the statement.
-spec fn is_earliest(counterexample: Text?, statement: Statement, examples: Examples) -> Bool {
+pub spec fn is_earliest(counterexample: Text?, statement: Statement, examples: Examples) -> Bool {
   every at in 0..examples.size {
     if statement.is_broken_by(examples.value_at(at)) {
       any earlier in 0..=at { counterexample == examples.key_at(earlier) }

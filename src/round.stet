@@ -1,6 +1,7 @@
 // What each run does once its rows are in: rescue what they broke, and look for new bounds.
 import ./candidates
-import ./collection { Collection, Conjecture }
+import ./collection { Collection, Conjecture, is_earliest }
+import ./columns { names_saved_columns }
 import ./example { Examples, properties_of }
 import ./rescue { conditions_of, rescues }
 import ./search { find_bounds }
@@ -147,6 +148,22 @@ pub fn state(edit collection: Collection, statement: Statement) -> Int {
   claim identical(collection.examples, old collection.examples)
   claim collection.remembers(old collection, _ => false)
   claim if succeeds { collection.keeps_marks(old collection, stated: result) }
+
+  // A statement is only refused for cause. A known one keeps its number, and a new one takes the
+  // next.
+  spec is_known = any saved in old collection.conjectures { saved.statement == statement }
+  claim succeeds == (is_known or names_saved_columns(statement, old collection.examples))
+  claim if succeeds {
+    collection.conjectures.get(result) is some(now)
+      and now.statement == statement
+      and now.is_stated
+      and if is_known {
+        collection.conjectures.size == old collection.conjectures.size
+      } else {
+        result == old collection.conjectures.size
+          and is_earliest(now.counterexample, statement, collection.examples)
+      }
+  }
 
   // Nothing else is added but one rescue, which isn't marked.
   claim if succeeds {

@@ -1,7 +1,13 @@
 # Notes
 
 ## Open questions
-None.
+- **Should `remove` take out a counterexample?** The ticket that asked for `remove` makes no exception,
+  but SPEC.md and rules 3 and 4 say that a refuted conjecture keeps its counterexample until that
+  example is corrected. So `remove` refuses one. If a removal should count as a correction, those
+  rules have to change first.
+- **Should `remove` reach a name that an older program saved with a zero-width character at an end?**
+  Names are read as in rows, so today it can't. Typing such a name means the one without that
+  character, and removes that example if it's saved too.
 
 ## Rules that must always hold
 1. No saved example breaks a standing conjecture, in exact arithmetic, however large its numbers.
@@ -17,11 +23,13 @@ None.
    lists every cell that it changed.
 9. A search tries no more formulas than `--budget` allows, apart from rescues.
 10. One damaged byte, or a missing end, never passes for our data in a file that has a checksum.
-11. A refused file, statement or source changes nothing.
+11. A refused file, statement, source or removal changes nothing.
 12. `add` accepts every export of a collection that was begun under today's rules for names.
 13. No saved example breaks a theorem, and only `reopen` takes its mark off.
 14. A printed statement can be pasted into `state`, and means that same conjecture. No two print alike.
 15. These rules hold for stated conjectures too, and an older collection opens with all that it had.
+16. A removal takes out just the example named. The others keep their values and their order, and
+    every conjecture keeps its number, its marks and its counterexample. It's saved as in rule 7.
 
 ## Other rules
 - `add` refuses a value that differs from the saved one, and `correct` refuses an unknown example.
@@ -38,7 +46,8 @@ None.
   letters, with accents joined to their letters, and without direction marks or surrounding spaces.
 - U+200B, U+200C (the half-space), U+200D, U+2060 and U+FEFF are dropped wherever surrounding spaces
   are, in any mixture. Inside a name they count. A name that was saved with one at an end keeps it,
-  so no row or `--without` can name it, and `state` only in a statement that's pasted as printed.
+  so no row, `remove` or `--without` can name it, and `state` only in a statement that's pasted as
+  printed.
 - A column's name is printed in quotes if it could be misread: if it has a space, a sign, a quote or
   an unmatched parenthesis, starts with a digit or a parenthesis, is `if`, `and` or `not`, or has a
   zero-width character at an end. A quote inside is doubled. `reg(I)` and `max` need none.
@@ -52,8 +61,11 @@ None.
 - A conjecture that has just fallen gets its widest rescue, unless that already stands.
 - A refutation doesn't rule out a stronger bound that names a value which its counterexample lacks.
   So `x <= b - c^2` may stand after `x <= b` is refuted by an example without c.
-- No example or conjecture can be removed. Values can be erased, but conjectures about an erased
-  column stand, even those that were refuted, and "fit 0 examples".
+- No conjecture can be removed. Those about a column whose values were all erased or removed stand,
+  even if they were once refuted, and "fit 0 examples".
+- `remove` refuses a counterexample even if another example breaks the same conjectures, and names
+  each of them. An example that breaks a conjecture without being its counterexample can go.
+- Removing the last example prints `0 examples saved.`, and leaves a collection with its conjectures.
 - An inequality bounds each property that it adds or subtracts, so it isn't proposed again
   rearranged. A multiple is different: `m <= floor(n / 2)` and `n >= 2 * m` may both stand.
   That goes by the terms as they're written, even if a stated formula repeats a property.

@@ -28,6 +28,8 @@ pub data Miscomputed { breaches: Map<Text, List<Int>> }
 
 pub type MarkError = refuted(at: Int, counterexample: Text) | not_a_theorem(at: Int)
 
+pub type RemovalError = not_saved(name: Text) | is_counterexample(name: Text, positions: List<Int>)
+
 // Conjectures are never removed or moved, so a position identifies one for good.
 pub type Collection { pub readonly examples: Examples, pub readonly conjectures: List<Conjecture> }
   claim every conjecture in @conjectures { conjecture.agrees_with(@examples) }
@@ -156,6 +158,14 @@ pub fn Collection.correct(edit self, rows: Rows) {
   }
 
   self = @with_examples(with_corrections(@examples, rows))
+}
+
+// Takes an example out. A counterexample has to stay until it's corrected, so that's refused.
+pub fn Collection.remove(edit self, name: Text) {
+  if not @examples.has(name) { fail RemovalError.not_saved(name) }
+  refuted = @positions_where(at => @conjectures[at].counterexample == name)
+  if not refuted.is_empty() { fail RemovalError.is_counterexample(name, refuted) }
+  @examples.retain((other, _) => other != name)
 }
 
 // Makes the statement a standing conjecture. Returns false if it's known already, or is broken.

@@ -52,3 +52,25 @@ test "rows that are refused change nothing" {
   expect collection.add(rows_of("C: dim=1; B: depth=3")) fails :conflict(_, _, _, _)
   expect collection == refuted_by_b()
 }
+
+test "a removal keeps the other examples in order, and every conjecture as it was" {
+  (name, left) = each(("A", "Gap B C"), ("Gap", "A B C"), ("C", "A Gap B"))
+  var collection = refuted_by_b()
+  collection.add(rows_of("C: depth=0 dim=1"))
+  before = collection
+  collection.remove(name)
+  expect collection.examples.keys().join(" ") == left
+  expect collection.examples.all((kept, example) => example == before.examples[kept])
+  expect collection.conjectures == before.conjectures
+}
+
+test "a counterexample can't be removed until it's corrected, even if there's another" {
+  var collection = refuted_by_b()
+  if each(false, true) { collection.add(rows_of("Twin: depth=1 dim=3")) }
+  before = collection
+  expect collection.remove("B") fails :is_counterexample("B", [0])
+  expect collection == before
+  collection.correct(rows_of("B: depth=?"))
+  collection.remove("B")
+  expect collection.remove("B") fails :not_saved("B")
+}

@@ -2,7 +2,7 @@
 import cli
 import io
 import system
-import ./collection { Collection, Conjecture, MarkError, Miscomputed }
+import ./collection { Collection, Conjecture, MarkError, Miscomputed, RemovalError }
 import ./columns { ColumnError }
 import ./example { properties_of }
 import ./news
@@ -11,7 +11,7 @@ import ./report
 import ./round
 import ./rows { MergeError, Rows, is_addition, is_correction, starts_no_column }
 import ./sheet
-import ./spelling { normalized, trimmed, unmarked }
+import ./spelling { in_line, normalized, trimmed, unmarked }
 import ./statement { Statement }
 import ./store
 
@@ -28,6 +28,7 @@ data Options {
 type Command =
   | add(file: cli.FileOrDash, Search)      // add a CSV file's rows and labels, and search
   | correct(file: cli.FileOrDash, Search)  // replace saved values (? erases one), and search
+  | remove(name: cli.AnyText)              // take one example out, with all of its values
   | search(Search)                         // search without new rows
   | state(text: cli.AnyText)               // enter a statement, such as "depth >= dim if cm"
   | proved(id: Text, source: Text)         // mark a standing conjecture as a theorem
@@ -127,6 +128,7 @@ fn run(path: Path, command: Command) -> Text {
       rows = read_rows(file)
       revise(path, search, corrects: true, (edit collection) => collection.correct(rows))
     }
+    :remove(typed) => remove(path, normalized(typed.text()))
     :search(search) => {
       check_exists(path)
       revise(path, search, corrects: false, (edit _collection) => {})
@@ -172,6 +174,15 @@ fn revise(
     without = search.without.map(typed => property_named(typed, collection))
     effort = round.conjecture(edit collection, before, search.budget, without)
     news.describe(before, collection, effort, corrects)
+  })
+}
+
+fn remove(path: Path, name: Text) -> Text {
+  check_exists(path)
+  store.update(path, (edit collection) => {
+    collection.remove(name)
+    left = collection.examples.size
+    "Removed {in_line(name)}.\n{left.with_noun("example", "examples")} saved.\n"
   })
 }
 
@@ -240,7 +251,7 @@ fn explain(error: MergeError) -> Text {
 fn report_miscomputed(error: Miscomputed) -> u8 {
   var message = "conjectures: these rows would break a theorem\n"
   for name, positions in error.breaches {
-    message += "  {name} breaks {positions.map(at => report.id_of(at)).join(", ")}\n"
+    message += "  {name} breaks {report.ids_of(positions)}\n"
   }
 
   io.print_error(message + "Check their values. If a theorem is wrong, use `reopen`")
@@ -260,6 +271,12 @@ fn main() -> u8 {
       sheet.SheetError(error) => report_error(1, error.text())
       MergeError(error) => report_error(1, explain(error))
       Miscomputed(error) => report_miscomputed(error)
+      RemovalError(:not_saved(name)) => report_error(1, "no saved example is named {name}")
+      RemovalError(:is_counterexample(name, positions)) => report_error(
+        1,
+        "{name} is the counterexample to {report.ids_of(positions)}, so it can't be removed. "
+          + "If it's wrong, first `correct` its values, or erase them with `?`",
+      )
       NotationError(error) => report_error(1, error.text())
       ColumnError(:no_value(column)) => report_error(1, "no saved example has a value for {column}")
       ColumnError(:not_a_property(column)) =>

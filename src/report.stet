@@ -10,6 +10,8 @@ const names_in_a_list = 5
 // Conjectures are numbered from (1), like equations. A name such as C5 could be an example's.
 pub fn id_of(at: Int) -> Text { "({at + 1})" }
 
+pub fn ids_of(positions: [Int]) -> Text { positions.map(at => id_of(at)).join(", ") }
+
 // The number may be typed with its parentheses, or without.
 pub fn position_of(id: Str, collection: Collection) -> Int? {
   typed = normalized(id)

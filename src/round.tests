@@ -134,10 +134,10 @@ const hunches: List<Str> = [
   "b >= -3 if y and x",
 ]
 
-type Action = enter(Step) | state(u8) | proved(u8) | reopen(u8)
+type Action = enter(Step) | state(u8) | proved(u8) | reopen(u8) | remove(Name)
 type Actions = List<Action> where it.size <= 16
 
-test "statements and theorems keep the rules, as the model judges them" (
+test "statements, theorems and removals keep the rules, as the model judges them" (
   actions: Actions,
   budget: u8,
 ) {
@@ -170,6 +170,7 @@ test "statements and theorems keep the rules, as the model judges them" (
 
         theorems.swap_remove(at)
       }
+      :remove(name) => check_removal(edit collection, edit model, name.name)
     }
 
     texts = collection.conjectures.map(one => one.statement.text())
@@ -206,6 +207,23 @@ fn check_step(
   expect broken == []
   model = merged
   check_round(edit collection, before, model, budget, without: [])
+}
+
+// Expects a saved example to go unless it's a counterexample, and nothing else to change.
+fn check_removal(edit collection: Collection, edit model: Map<Text, Facts>, name: Str) {
+  before = collection
+  if not model.has(name) {
+    expect collection.remove(name) fails :not_saved(_)
+  } else if before.conjectures.any(one => one.counterexample == name) {
+    expect collection.remove(name) fails :is_counterexample(_, _)
+  } else {
+    collection.remove(name)
+    model = model.filter((other, _) => other != name)
+  }
+
+  expect collection.examples.keys() == model.keys()
+  expect collection.examples.all((kept, example) => example == before.examples[kept])
+  expect collection.conjectures == before.conjectures
 }
 
 // Returns whether the statement was accepted.

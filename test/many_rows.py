@@ -1,6 +1,6 @@
 #!/usr/bin/env python3
-# Adds and corrects files of thousands of wide rows, and compares what the built program exports
-# with a plain dictionary. Drawn tests are too small to notice a lost row or a made-up value here.
+# Adds, corrects and removes among thousands of wide rows, and compares what the built program
+# exports with a plain dictionary. Drawn tests are too small to notice a lost row or a made-up value.
 import csv
 import os
 import random
@@ -39,6 +39,10 @@ def send(command, rows):
             elif cell not in ("?", ""):
                 example[column] = cell
 
+    check_export(command)
+
+
+def check_export(command):
     exported = [
         (row.pop("name"), {column: cell for column, cell in row.items() if cell})
         for row in csv.DictReader(run("export").splitlines())
@@ -65,6 +69,13 @@ assert not is_standing() and "refuted by last," in run("refuted")
 corrections = {f"E{i}": drawn_row(i, i + 1) for i in range(0, 2500, 2)}
 send("correct", corrections | {"last": drawn_row(0, 0)})
 assert is_standing()
+
+# The others keep their values and their order, and a name that's used again starts afresh.
+for name in ["E0", "E1250", "last"]:
+    del saved[name]
+    assert run("remove", name) == f"Removed {name}.\n{len(saved):,} examples saved.\n"
+    check_export("remove")
+send("add", {"E0": drawn_row(0, 0)})
 
 # A refusal names every example that breaks a theorem, however many there are.
 number = run("state", "a <= b").split()[0]

@@ -162,6 +162,14 @@ pub fn Collection.correct(edit self, rows: Rows) {
 
 // Takes an example out. A counterexample has to stay until it's corrected, so that's refused.
 pub fn Collection.remove(edit self, name: Text) {
+  // A removal is only refused for cause, and then nothing changes.
+  claim succeeds
+    == ((old @examples).has(name) and every one in old @conjectures { one.counterexample != name })
+  claim if fails { identical(self, old self) }
+
+  claim if succeeds { is_removal(@examples, old @examples, name) }
+  claim @conjectures == old @conjectures
+
   if not @examples.has(name) { fail RemovalError.not_saved(name) }
   refuted = @positions_where(at => @conjectures[at].counterexample == name)
   if not refuted.is_empty() { fail RemovalError.is_counterexample(name, refuted) }
@@ -249,6 +257,13 @@ pub fn Collection.reopen(edit self, at: Int) {
 
   if not @conjectures[at].is_theorem() { fail MarkError.not_a_theorem(at) }
   @conjectures[at].source = none
+}
+
+// True if `now` lacks the named example, and has all the others, unchanged and in the same order.
+pub spec fn is_removal(now: Examples, saved: Examples, name: Text) -> Bool {
+  not now.has(name)
+    and (every other: Text { other == name or identical(now.get(other), saved.get(other)) })
+    and now.keys() == saved.keys().filter(other => other != name)
 }
 
 // True if every earlier conjecture is marked just as it was, apart from one that's been stated.

@@ -2,7 +2,7 @@
 import cli
 import io
 import system
-import ./collection { Collection, Conjecture, MarkError, Miscomputed, RemovalError }
+import ./collection { Collection, Conjecture, MarkError, Miscomputed, RemovalError, is_removal }
 import ./columns { ColumnError }
 import ./example { properties_of }
 import ./news
@@ -67,6 +67,8 @@ fn run(path: Path, command: Command) -> Text {
         and is_correction(now.examples, was.examples, rows)
         and starts_no_column(now.examples, was.examples)
         and now.remembers(was, name => rows.has(name))
+      :remove(typed) => is_removal(now.examples, was.examples, normalized(typed.text()))
+        and now.conjectures == was.conjectures
       else => identical(now.examples, was.examples) and now.remembers(was, _ => false)
     }
   }
@@ -100,6 +102,7 @@ fn run(path: Path, command: Command) -> Text {
   // A change is only reported once it's saved, and the other commands save nothing.
   claim if command is :add(_, _)
       | :correct(_, _)
+      | :remove(_)
       | :search(_)
       | :state(_)
       | :proved(_, _)

@@ -56,3 +56,72 @@ README.md or NOTES.md allows each of these, and each could hurt. I saw them all.
 - Every one-bit change and every cut of a small collection, and collections from three older programs.
 - 800 examples with 30 properties, 30 labels and half of the values missing. That left 20,000
   conjectures standing, and the slowest run took 18 s. With 3,000-digit numbers it took 2 s.
+
+## 2027-01-09, a second review, at a9216d9
+Two small bugs. No run lost saved data or panicked. The code is as it was for the review above.
+
+### Bug 1: a repeated row of headings is saved as an example, if the headings are all numbers
+README.md allows such headings, which suit a table of Betti numbers. In an empty folder:
+
+    printf 'name,0,1,2\nK3,1,3,2\n' > one.csv
+    printf 'name,0,1,2\nC4,1,4,4\n' > two.csv
+    conjectures add one.csv
+    conjectures state '"0" >= 1'
+    cat one.csv two.csv | conjectures add -
+
+**Right answer:** the joined file is refused, as it is when the headings are words, or else just K3
+and C4 are saved. README.md says that a row whose first cell is `name` is always headings. It says
+so of the first row, but nobody means a copy of that row as an example. `"0" >= 1` holds for both
+rings, so it should go on standing.
+
+**What it did:** it exited with 0, said `3 examples saved, 2 new.`, and saved an example called `name`
+with the values 0, 1 and 2. The true conjecture was `refuted by name, where 0 is 0 and the bound is 1`.
+`remove name` was then refused, since that's a counterexample. Two joined exports do the same.
+
+### Bug 2: `correct` takes a missing collection for an empty one
+This needs no link, unlike the earlier review's bug. A mistyped path or the wrong folder is enough:
+
+    printf 'name,depth\nK3,1\n' | conjectures -c typo.dat correct -
+
+**Right answer:** it says that there's no such file, exits with 2 and creates nothing, as `search`,
+`remove` and `list` do. README.md gives 2 for a file that can't be read.
+
+**What it did:** it said ``no saved example is named K3. To add it, use `add` ``, and exited with 1.
+Taking that advice starts a second collection, and leaves the wrong value in the real one. Given a
+file with headings and no rows, `correct` exited with 0 and created an empty collection, on which
+`list` and `export` then succeeded.
+
+### For the owner to decide
+README.md or NOTES.md allows each of these, and each could hurt. I saw them all. Worst first:
+1. **Blanking a wrong value corrects nothing.** README.md says to leave a cell blank if its value is
+   unknown or infinite, but `correct` only erases for `?`. With A saved as dim 2 and pd 9, correcting
+   it with `A,2,` exited with 0 and kept the 9, and `pd <= dim` stayed refuted by A. That's what
+   happens to someone who clears a cell in an export and gives it to `correct`.
+2. **A file with no column of names loses its first property.** `n,dim,depth`, `3,1,1`, `4,2,1` saved
+   examples named 3 and 4, and no n. A later `n,reg`, `3,1` was merged into example 3, though it could
+   be about another ring.
+3. **Names that look alike still make twins.** `skew lines` with a space, with a no-break space and
+   with two spaces were three examples, with three values of dim. So were two ways to type حلقهٔ, with
+   U+0647 U+0654 and with U+06C0. Twins pad the counts that the group quotes.
+4. **A file of rows that's cut inside its last number is believed.** `A,1,12` without its last byte
+   saved 1. Only the missing line end could tell.
+5. **A wide, sparse table can take minutes at the default budget.** The first `add` of 300 examples
+   with 80 properties from 0 to 9 and 20 labels, all random and each missing half of the time, took
+   100 to 120 s and 2.5 GB. A `search` after it took 5 s, and an `add` without labels 1 s. None of the
+   tables of real invariants below did this.
+
+### What else I tried, with no fault
+- 240 random histories, with about 2,200 searches, judged in Python on what the earlier review left
+  out: the search's choices and the sections of a run's report. Each of about 6,400 widest rescues
+  stood. No sharper rescue, or short bound with a condition, was missed, and no bound from the search
+  was beaten everywhere. A second `search` found nothing new, and pasted statements kept their numbers.
+  Under `--without`, a conjecture that has just fallen is rescued even if it names what's left out.
+- All 142 sample rows, recomputed by Hochster's formula, and the README's commands on the samples.
+- 800 edge ideals with 58 real invariants and 12 labels, with up to 70% of the values missing, at
+  once and in 15 batches. That reached 20,000 conjectures, and the slowest run took 19 s.
+- SIGINT, SIGTERM and SIGHUP during a run, a limit on file size, closed standard streams, and a
+  collection replaced during an `add`. A pipe, a folder, an empty file or a loop of links as the
+  collection.
+- The programs at 341d31d and fe94719 refuse today's collections, and so can't drop their theorems.
+- UTF-16, Windows-1256, `-0`, `+3`, `007`, odd budgets and conjecture numbers, examples named `help`
+  and `list`, and the refusal to remove a counterexample to 139 conjectures, which named them all.

@@ -197,6 +197,16 @@ test "a file without headings is refused" with scenarios {
   })
 }
 
+test "repeated headings don't become an example" with scenarios {
+  with_collection(() => {
+    joined = "name,0,1,2\nK3,1,3,2\nname,0,1,2\nC4,1,4,4\n"
+    expect_refused("add", joined, naming: "the headings seem to be repeated")
+    _ = report_of("add", "name,0,1,2\nK3,1,3,2\n")
+    expect run_command("-c unsearched " + stating(`"0" >= 1`)).exit_code == 0
+    expect_refused("add", joined, naming: "the headings seem to be repeated")
+  })
+}
+
 test "a correction under a misspelled heading is refused" with scenarios {
   (column, cell) = each(("dpeth", "?"), ("Depth", "1"))
   with_collection(() => {

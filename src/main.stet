@@ -99,6 +99,11 @@ fn run(path: Path, command: Command) -> Text {
     }
   }
 
+  // No command starts an example called `name`, which is how a row of headings begins.
+  claim before store.to_file(now) {
+    last store.from_file returned was and (was.examples.has("name") or not now.examples.has("name"))
+  }
+
   // A change is only reported once it's saved, and the other commands save nothing.
   claim if command is :add(_, _)
       | :correct(_, _)

@@ -207,6 +207,53 @@ test "repeated headings don't become an example" with scenarios {
   })
 }
 
+table Corner | typed: Str {
+  name       | "name"
+  padded     | "\u{feff}name "
+  quoted     | "\"name\""
+  blank      | ""
+  word       | "ring"
+}
+
+table Heading | typed: Str | value: Str {
+  zero        | "0"        | "5"
+  persian_one | "۱"        | "6"
+  yes         | "yes"      | "no"
+  unknown     | "?"        | "7"
+  word        | "dim"      | "8"
+  blank       | ""         | ""
+}
+
+data Table { corner: Corner, first_heading: Heading, other_headings: List<Heading> }
+type LaterTables = List<Table> where it.size <= 2
+
+fn Table.with_example(self, name: Str) -> Text {
+  var drawn = [@first_heading] + @other_headings
+  if @corner is :word { drawn.push(:word) }  // Or nothing could tell this row from an example.
+  headings = Heading.all.filter(one => drawn.has(one))
+  "{@corner.typed},{headings.map(one => one.typed).join(",")}\n"
+    + "{name},{headings.map(one => one.value).join(",")}\n"
+}
+
+test "tables that are joined are refused, or give just their own examples" (
+  top: Table,
+  later: LaterTables,
+) with scenarios {
+  // A table is most often joined to another with the same headings.
+  tables = [top, Table { ..top, corner: each(Corner.all) }] + later
+  names = List.filled_by(tables.size, at => "E{at}")
+  joined = List.filled_by(tables.size, at => tables[at].with_example(names[at])).join("")
+  scenarios.run(main, autostart: false, () => {
+    ran = run_command("add - --budget 0", input: joined)
+    if ran.exit_code == 0 {
+      exported = run_command("export").stdout
+      expect exported.lines()[1..].map(line => "{line.cut(',').0}") == names
+    } else {
+      expect ran.exit_code == 1 and read_file_bytes("conjectures.dat") is none
+    }
+  })
+}
+
 test "a correction under a misspelled heading is refused" with scenarios {
   (column, cell) = each(("dpeth", "?"), ("Depth", "1"))
   with_collection(() => {

@@ -24,7 +24,8 @@
 9. A search tries no more formulas than `--budget` allows, apart from rescues.
 10. One damaged byte, or a missing end, never passes for our data in a file that has a checksum.
 11. A refused file, statement, source or removal changes nothing.
-12. `add` accepts every export of a collection that was begun under today's rules for names.
+12. `add` accepts every export of a collection that was begun under today's rules for names. One of
+    those is that `add` never starts an example called `name`.
 13. No saved example breaks a theorem, and only `reopen` takes its mark off.
 14. A printed statement can be pasted into `state`, and means that same conjecture. No two print alike.
 15. These rules hold for stated conjectures too, and an older collection opens with all that it had.
@@ -39,6 +40,8 @@
 - `correct` lists the gaps that it filled after that example's other changes. `add` lists none.
 - One mistake refuses the whole file. That includes a decimal such as 2.0, a name on two rows, and a
   column that would hold both numbers and labels.
+- If an older program saved an example called `name`, `add` takes rows for it as for any other, and
+  so can't notice that they're headings. Only a collection that has it accepts an export with it.
 - Cells are separated by whichever of a comma, a semicolon or a tab comes first outside quotes.
 - A file of one column is refused, since its separator may be an unknown one. So if no example has a
   value, `export` prints a blank second column.

@@ -247,6 +247,7 @@ fn explain(error: MergeError) -> Text {
   match error {
     :conflict(name, column, saved, given) =>
       "{name} is saved with {column} = {saved}, not {given}. To change it, use `correct`"
+    :repeated_headings => "the headings seem to be repeated. A new example can't be called `name`"
     :no_such_example(name) => "no saved example is named {name}. To add it, use `add`"
     :no_such_column(column) =>
       "no saved example has a value for {column}. To start that column, use `add`"

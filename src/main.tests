@@ -665,6 +665,28 @@ test "a collection from before theorems opens, and all that it prints can be pas
   })
 }
 
+// The last version that took repeated headings for an example wrote this. They refute `"0" >= 1`.
+const file_with_headings = """
+  434f4e4a5600000000000000880b6a7d82cec4e2e264424b33817c78644130c1766b41314131c1766b4133446e61
+  6d65817c78644130c1766b41304131c1766b4131a1041732565a9b9605b2e0018407185750287f28bac00ccb60c1
+  b4ec014130446e616d65
+  """
+
+test "an example that's already saved as name can be corrected and removed" with scenarios {
+  exported = "name,0,1\nK3,1,3\nname,0,1\n"
+  with_collection(() => {
+    write_file(
+      "unsearched",
+      codec.from_hex(file_with_headings.replace("\n", "")) else panic("it's hex"),
+    )
+    expect run_command("-c unsearched export").stdout == exported
+    expect report_of("add", exported + "C4,1,4\n").starts_with("3 examples saved, 1 new.\n")
+    expect report_of("correct", "name,0\nname,?\n").contains("Standing again\n(1) ")
+    expect run_command("-c unsearched remove name").stdout == "Removed name.\n2 examples saved.\n"
+    expect_refused("add", exported, naming: "the headings seem to be repeated")
+  })
+}
+
 test "a pasted statement means the same even if an old name ends in a half-space" {
   var collection = Collection.new()
   collection.add(rows_of("A: n=1 بعد=2 بعد\u{200c}=3"))

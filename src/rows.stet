@@ -9,6 +9,7 @@ pub type Rows = Map<Text, Row>
 
 pub type MergeError =
   | conflict(name: Text, column: Text, saved: Value, given: Value)
+  | repeated_headings
   | no_such_example(name: Text)
   | no_such_column(column: Text)
   | mixed_column(column: Text, has_number: Text, has_label: Text)
@@ -35,8 +36,10 @@ pub spec fn is_addition(now: Examples, saved: Examples, rows: Rows) -> Bool {
   }
 }
 
-// True if no row contradicts a saved value, and no column would hold both numbers and labels.
+// True if no row starts an example called `name` or contradicts a saved value, and no column would
+// hold both numbers and labels.
 pub spec fn can_add(saved: Examples, rows: Rows) -> Bool {
+  if rows.has("name") and not saved.has("name") { return false }
   if any name, row in rows { contradicts(row, saved.get(name) else Example {}) } { return false }
   every column: Text {
     is_of_one_kind(name => value_once_added(saved, rows, name, column))
@@ -67,6 +70,9 @@ pub fn with_additions(saved: Examples, rows: Rows) -> Examples {
   claim if succeeds {
     every name, row in rows { result.get(name) is some(now) and has_values_of(now, row) }
   }
+
+  // Headings such as name,0,1,2 read as a row. An older program may have saved one.
+  if rows.has("name") and not saved.has("name") { fail MergeError.repeated_headings }
 
   var examples = saved
   for name, row in rows {

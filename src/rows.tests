@@ -12,6 +12,12 @@ test "adding neither changes nor erases a value" {
   expect with_additions(saved(), rows_of("A: dim=?")) == saved()
 }
 
+test "adding never starts an example called name, whatever its values" {
+  cells = each("", "dim=?", "dim=7", "cm=1")
+  expect with_additions(saved(), rows_of("A: dim=4; name: {cells}")) fails :repeated_headings
+  expect with_additions(saved(), rows_of("Name: name=1; names:")).size == 4
+}
+
 test "an unknown value stays missing, however wide its row" {
   expect with_additions(saved(), rows_of("C: a=1 b=2 c=3 d=4 e=5 f=6 g=7 cm=? dim=?"))["C"]
     == example_of("a=1 b=2 c=3 d=4 e=5 f=6 g=7")

@@ -104,7 +104,9 @@ test "a name that was accepted reads back from an export, however it was typed" 
     return
   }
 
-  expect parse(write(with_additions(Examples(), rows))) == rows
+  // The example is saved already, since `add` wouldn't start one that's called `name`.
+  saved = Map.of(rows.keys(), known => (known, Example {}))
+  expect parse(write(with_additions(saved, rows))) == rows
 }
 
 test "what's quoted has no say in the separator" (heading: List<Name>, column: Name, name: Name) {

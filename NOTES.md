@@ -40,6 +40,8 @@
 - `correct` lists the gaps that it filled after that example's other changes. `add` lists none.
 - One mistake refuses the whole file. That includes a decimal such as 2.0, a name on two rows, and a
   column that would hold both numbers and labels.
+- If a later row starts with `name` and can't be read, `add` and `correct` say that the headings seem
+  to be repeated, and then what's wrong with the row.
 - If an older program saved an example called `name`, `add` takes rows for it as for any other, and
   so can't notice that they're headings. Only a collection that has it accepts an export with it.
 - Cells are separated by whichever of a comma, a semicolon or a tab comes first outside quotes.

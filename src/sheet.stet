@@ -6,7 +6,7 @@ import ./example { Examples, Value, labels_of, properties_of }
 import ./rows { Row, Rows }
 import ./spelling { normalized }
 
-pub data SheetError { line: Int, problem: Problem }
+pub data SheetError { line: Int, problem: Problem, is_at_repeated_headings: Bool = false }
 
 pub type Problem =
   | not_csv(csv.ErrorKind)
@@ -32,6 +32,10 @@ pub SheetError is Shown {
       :not_a_value(column) => "{column} has to be a whole number, yes, no, ? or blank"
     }
 
+    if @is_at_repeated_headings {
+      return "line {@line}: the headings seem to be repeated ({reason})"
+    }
+
     "line {@line}: {reason}"
   }
 }
@@ -44,9 +48,27 @@ pub fn parse(text: Str) -> Rows {
   {
     check_first_row(text)
     parse_rows(text)
-  } catch csv.ParseError(e) {
-    fail SheetError { line: e.line, problem: :not_csv(e.kind) }
+  } catch e {
+    error = match e {
+      csv.ParseError(cause) => SheetError { line: cause.line, problem: :not_csv(cause.kind) }
+      SheetError(cause) => cause
+    }
+
+    fail SheetError { ..error, is_at_repeated_headings: repeats_headings(text, error.line) }
   }
+}
+
+// True if the row on that line starts with `name`, and isn't the first. It may have any length.
+fn repeats_headings(text: Str, line: Int) -> Bool {
+  var reader = csv.reader(text, separator_of(text))
+  {
+    _ = reader.next()
+    while reader.next() {
+      if reader.line == line { return normalized(reader.row[0]) == "name" }
+    }
+  } catch csv.ParseError(_) {}
+
+  false
 }
 
 // This has a reader of its own, since `named_reader` would take 3,3 for a repeated heading.

@@ -42,9 +42,33 @@ test "a mistake is reported with its line" {
   expect refusal("name,dim\n,1") == "line 2: the first cell has to be the example's name"
   expect refusal("name,dim\nA1,1\nA۱,1") == "line 3: there's already a row for A1"
   expect refusal("name,dim,\nA,1,2") == "line 2: column 3 has a value, but no heading"
-  expect parse("name,dim\nA\u{1b},1") fails SheetError { line: 2, problem: :unprintable_name }
-  expect parse("name,dim, dim") fails SheetError { line: 1, problem: :not_csv(:duplicate_column) }
-  expect parse("name,dim\nA") fails SheetError { line: 2, problem: :not_csv(:wrong_cell_count) }
+  expect parse("name,dim\nA\u{1b},1") fails SheetError { line: 2, problem: :unprintable_name, .. }
+  expect parse("name,dim, dim") fails SheetError {
+    line: 1,
+    problem: :not_csv(:duplicate_column),
+    ..,
+  }
+
+  expect parse("name,dim\nA") fails SheetError { line: 2, problem: :not_csv(:wrong_cell_count), .. }
+}
+
+test "a row that starts with name and can't be read seems to repeat the headings" {
+  start = each("name", "\u{feff}name ", "\"name\"")
+  (top, rest) = each(
+    ("name,dim\nA,1", ",dim"),
+    ("ring;dim\nA;1", ";1.5"),
+    ("name,0\nA,1", ",0,1"),
+    ("name,0,1\nA,1,2", ",0"),
+    ("name,0\nname,0", ",0"),
+  )
+
+  expect refusal("{top}\n{start}{rest}\n").starts_with("line 3: the headings seem to be repeated (")
+}
+
+test "another row's mistake isn't blamed on the headings" {
+  expect refusal("name,dim\nname,1\nA,x")
+    == "line 3: dim has to be a whole number, yes, no, ? or blank"
+  expect refusal("name\nname") == "line 1: expected headings, such as name,dim,depth"
 }
 
 test "damaged text is read or refused, without a panic" (position: u8, inserted: Text) {
@@ -115,7 +139,7 @@ test "what's quoted has no say in the separator" (heading: List<Name>, column: N
   lines = [[first_heading, quoted(column.typed)], [quoted(name.typed), "3"]]
   text = lines.map(cells => cells.join(separator)).join("\n")
   if column is :unknown | :digit {
-    expect parse(text) fails SheetError { line: 1, problem: :values_for_headings }
+    expect parse(text) fails SheetError { line: 1, problem: :values_for_headings, .. }
   } else {
     expect parse(text)[name.typed][column.typed] == value_of("3")
   }

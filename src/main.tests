@@ -1,9 +1,11 @@
 // These tests run the real main on a simulated machine.
 import codec
+import file_details
 import shlex
+import sim
 import server/scenarios {
-  CommandResult, check_all_or_nothing, check_concurrent, read_file, read_file_bytes, run_command,
-  write_file,
+  CommandResult, check_all_or_nothing, check_concurrent, read_file, read_file_bytes, remove_file,
+  run_command, write_file,
 }
 import ./helpers { rows_of }
 
@@ -561,6 +563,49 @@ test "a file that isn't a collection is left alone" with scenarios {
       == refusal(2, "first.csv is damaged, or isn't a collection")
     expect read_file("first.csv") == first
     expect run_command("-c typo export") == refusal(2, "\"typo\": no such file or folder")
+  })
+}
+
+fn no_such_file(path: Str) -> CommandResult { refusal(2, "\"{path}\": no such file or folder") }
+
+test "correct doesn't take a missing collection for an empty one" with scenarios {
+  rows = each("name,dim\n", "name,depth\nK3,1\n")
+  scenarios.run(main, autostart: false, () => {
+    expect run_command("correct - --budget 0", input: rows) == no_such_file("conjectures.dat")
+    expect run_command("-c typo.dat correct -", input: rows) == no_such_file("typo.dat")
+    expect read_file_bytes("conjectures.dat") is none and read_file_bytes("typo.dat") is none
+  })
+}
+
+test "a link to a collection that was moved isn't an empty collection" with scenarios {
+  command = each("search", "remove K3", "state 'dim <= 3'", "proved 1 Bruns", "reopen 1")
+  scenarios.run(main, autostart: false, () => {
+    file_details.make_symlink("moved.dat", "conjectures.dat")
+    expect run_command(command) == no_such_file("conjectures.dat")
+    expect run_command("list") == no_such_file("conjectures.dat")
+  })
+}
+
+test "a collection that's moved away during a run isn't started afresh" with scenarios {
+  command = "search --budget 5"
+  with_collection(() => {
+    saved = read_file_bytes("conjectures.dat") else panic("it was just saved")
+    undisturbed = run_command(command)
+    for operation in 1..=100 {
+      write_file("conjectures.dat", saved)
+      (ran, moved) = sim.pause_at_file_operation(
+        operation,
+        1m,
+        () => run_command(command),
+        _ => remove_file("conjectures.dat"),
+      )
+
+      if moved is none { return }  // It has been moved before each of the run's operations.
+      expect ran == no_such_file("conjectures.dat") or ran == undisturbed
+      expect read_file_bytes("conjectures.dat") is none
+    }
+
+    panic("a run has fewer operations than that")
   })
 }
 

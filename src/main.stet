@@ -99,6 +99,11 @@ fn run(path: Path, command: Command) -> Text {
     }
   }
 
+  // Only `add` saves a collection where it found no file.
+  claim before store.to_file(_) {
+    last store.from_file(contents) returned _ and (contents is not none or command is :add(_, _))
+  }
+
   // No command starts an example called `name`, which is how a row of headings begins.
   claim before store.to_file(now) {
     last store.from_file returned was and (was.examples.has("name") or not now.examples.has("name"))

@@ -1,6 +1,7 @@
 // These tests run the real main on a simulated machine.
 import codec
 import file_details
+import io
 import shlex
 import sim
 import server/scenarios {
@@ -586,9 +587,54 @@ test "a link to a collection that was moved isn't an empty collection" with scen
   })
 }
 
+const every_command: List<Str> = [
+  "export",
+  "list",
+  "refuted",
+  "show 1",
+  "search",
+  "add -",
+  "correct -",
+  "proved 1 Bruns",
+  "reopen 1",
+  "theorems",
+  "state 'dim <= 3'",
+  "remove A",
+]
+
+test "only add starts a collection, however it came to be missing" with scenarios {
+  path = each("typo", "link", "link_to_link", "nowhere/rings", "link_to_nowhere")
+  scenarios.run(main, autostart: false, () => {
+    file_details.make_symlink("moved", "link")
+    file_details.make_symlink("link", "link_to_link")
+    file_details.make_symlink("nowhere/rings", "link_to_nowhere")
+    names = io.list_names(".")
+    for command in every_command.filter(one => one != "add -") {
+      for rows in ["name,dim\n", "name,dim\nA,1\n"] {
+        expect run_command("-c {path} {command}", input: rows) == no_such_file(path)
+        expect io.list_names(".") == names
+      }
+    }
+
+    if not path.contains("nowhere") {
+      expect run_command("-c {path} add -", input: first).exit_code == 0
+      expect run_command("-c {path} export").stdout == first
+    }
+  })
+}
+
 test "a collection that's moved away during a run isn't started afresh" with scenarios {
-  command = "search --budget 5"
+  command = each(
+    "search --budget 5",
+    "correct lower.csv --budget 5",
+    "remove plane",
+    "state 'dim <= 3'",
+    "proved 1 Bruns",
+    "reopen 2",
+  )
   with_collection(() => {
+    write_file("lower.csv", "name,depth\nplane,1\n")
+    expect run_command("proved 2 Bruns").exit_code == 0
     saved = read_file_bytes("conjectures.dat") else panic("it was just saved")
     undisturbed = run_command(command)
     for operation in 1..=100 {
@@ -610,20 +656,7 @@ test "a collection that's moved away during a run isn't started afresh" with sce
 }
 
 test "every command refuses a damaged collection, and leaves it alone" with scenarios {
-  command = each(
-    "export",
-    "list",
-    "refuted",
-    "show 1",
-    "search",
-    "add -",
-    "correct -",
-    "proved 1 Bruns",
-    "reopen 1",
-    "theorems",
-    "state 'dim <= 3'",
-    "remove A",
-  )
+  command = each(every_command)
   with_collection(() => {
     rows = "name,dim,depth\nA,2,2\nB,3,1\n"
     _ = report_of("add", rows)

@@ -8,6 +8,10 @@
 - **Should `remove` reach a name that an older program saved with a zero-width character at an end?**
   Names are read as in rows, so today it can't. Typing such a name means the one without that
   character, and removes that example if it's saved too.
+- **Does it matter if the collection is moved in the very instant that it's replaced?** The standard
+  library looks at the file once more, and then renames the new one into place. A move between those
+  two goes unnoticed, and the whole collection, never an empty stand-in, is saved under its old name.
+  Closing that gap takes a lock and a save of our own, and a kind of rename that NFS doesn't have.
 
 ## Rules that must always hold
 1. No saved example breaks a standing conjecture, in exact arithmetic, however large its numbers.
@@ -31,6 +35,7 @@
 15. These rules hold for stated conjectures too, and an older collection opens with all that it had.
 16. A removal takes out just the example named. The others keep their values and their order, and
     every conjecture keeps its number, its marks and its counterexample. It's saved as in rule 7.
+17. Only `add` ever creates a collection, apart from the instant that the open question describes.
 
 ## Other rules
 - `add` refuses a value that differs from the saved one, and `correct` refuses an unknown example.

@@ -135,17 +135,14 @@ fn run(path: Path, command: Command) -> Text {
   match command {
     :add(file, search) => {
       rows = read_rows(file)
-      revise(path, search, corrects: false, (edit collection) => collection.add(rows))
+      revise(path, search, may_start: true, (edit collection) => collection.add(rows))
     }
     :correct(file, search) => {
       rows = read_rows(file)
       revise(path, search, corrects: true, (edit collection) => collection.correct(rows))
     }
     :remove(typed) => remove(path, normalized(typed.text()))
-    :search(search) => {
-      check_exists(path)
-      revise(path, search, corrects: false, (edit _collection) => {})
-    }
+    :search(search) => revise(path, search, (edit _collection) => {})
     :state(text) => state(path, text.text())
     :proved(id, source) =>
       mark(path, id, (edit collection, at) => { collection.mark_proved(at, source_from(source)) })
@@ -161,11 +158,6 @@ fn run(path: Path, command: Command) -> Text {
   }
 }
 
-// Only rows can start a collection.
-fn check_exists(path: Path) {
-  if not io.exists(path) { fail io.error(path, :missing) }
-}
-
 fn read_rows(file: cli.FileOrDash) -> Rows {
   claim before sheet.parse(text) {
     last io.Reader.read_all returned whole and text.bytes == whole
@@ -178,10 +170,11 @@ fn read_rows(file: cli.FileOrDash) -> Rows {
 fn revise(
   path: Path,
   search: Search,
-  corrects: Bool,
+  may_start: Bool = false,
+  corrects: Bool = false,
   change: readonly fn(edit Collection) fails MergeError | Miscomputed,
 ) -> Text {
-  store.update(path, (edit collection) => {
+  store.update(path, may_start, (edit collection) => {
     before = collection
     change(edit collection)
     without = search.without.map(typed => property_named(typed, collection))
@@ -191,7 +184,6 @@ fn revise(
 }
 
 fn remove(path: Path, name: Text) -> Text {
-  check_exists(path)
   store.update(path, (edit collection) => {
     collection.remove(name)
     left = collection.examples.size
@@ -201,7 +193,6 @@ fn remove(path: Path, name: Text) -> Text {
 
 // Enters a statement, and shows it and any new rescue.
 fn state(path: Path, typed: Str) -> Text {
-  check_exists(path)
   store.update(path, (edit collection) => {
     known = collection.conjectures.size
     at = round.state(edit collection, statement_from(typed, collection))
@@ -223,7 +214,6 @@ fn statement_from(typed: Str, collection: Collection) -> Statement {
 
 // Changes how one conjecture is marked, and shows it.
 fn mark<E>(path: Path, id: Str, change: readonly fn(edit Collection, Int) fails E) -> Text {
-  check_exists(path)
   store.update(path, (edit collection) => {
     at = position_named(id, collection)
     change(edit collection, at)

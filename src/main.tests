@@ -625,7 +625,7 @@ test "only add starts a collection, however it came to be missing" with scenario
 
 test "a collection that's moved away during a run isn't started afresh" with scenarios {
   command = each(
-    "search --budget 5",
+    "search",
     "correct lower.csv --budget 5",
     "remove plane",
     "state 'dim <= 3'",
@@ -635,8 +635,12 @@ test "a collection that's moved away during a run isn't started afresh" with sce
   with_collection(() => {
     write_file("lower.csv", "name,depth\nplane,1\n")
     expect run_command("proved 2 Bruns").exit_code == 0
+    expect run_command("add - --budget 0", input: "name,n\nplane,7\n").exit_code == 0
     saved = read_file_bytes("conjectures.dat") else panic("it was just saved")
     undisturbed = run_command(command)
+    changed = read_file_bytes("conjectures.dat")
+    expect changed != saved
+    var outcomes = List<Str>()
     for operation in 1..=100 {
       write_file("conjectures.dat", saved)
       (ran, moved) = sim.pause_at_file_operation(
@@ -646,12 +650,21 @@ test "a collection that's moved away during a run isn't started afresh" with sce
         _ => remove_file("conjectures.dat"),
       )
 
-      if moved is none { return }  // It has been moved before each of the run's operations.
-      expect ran == no_such_file("conjectures.dat") or ran == undisturbed
-      expect read_file_bytes("conjectures.dat") is none
+      if moved is none { break }  // It has been moved before each of the run's operations.
+      left = read_file_bytes("conjectures.dat")
+      if ran == no_such_file("conjectures.dat") {
+        expect left is none
+        outcomes.push("noticed")
+      } else {
+        expect ran == undisturbed and (left is none or left == changed)
+        outcomes.push(if left is none { "already saved" } else { "too late to notice" })
+      }
     }
 
-    panic("a run has fewer operations than that")
+    // `io.update` has four operations between its last look at the file and the end of its rename.
+    expect outcomes.count(one => one == "too late to notice") <= 4
+    outcomes.dedup()
+    expect outcomes == ["noticed", "too late to notice", "already saved"]
   })
 }
 

@@ -13,19 +13,28 @@ pub data Damaged {}
 
 pub fn load(path: Path) -> Collection { decode(io.read(path)) }
 
-// Changes the saved collection, or starts one, while other runs wait. Returns the change's report
-// once it's saved. A change that fails saves nothing.
-pub fn update<E>(path: Path, change: readonly fn(edit Collection) -> Text fails E) -> Text {
+// Changes the saved collection while other runs wait, or starts one if that's allowed. Returns the
+// change's report once it's saved. A change that fails saves nothing.
+pub fn update<E>(
+  path: Path,
+  may_start: Bool = false,
+  change: readonly fn(edit Collection) -> Text fails E,
+) -> Text {
   // The file is only written by one `io.update`, which is whole or nothing, and takes turns.
   claim never uses files except [files.read, io.update]
   claim io.update.calls.size <= 1
   claim if succeeds { io.update(path: path) returned _ }
+
+  // Where no file could be made, `io.update` would report that, and not that it's missing.
+  if not may_start and io.stat(path) is none { fail io.error(path, :missing) }
 
   var report = ""
   io.update(path, contents => {
     claim if succeeds { last to_file returned saved and result == saved }
     claim before from_file(read) { read == contents }
 
+    // The file may be moved at any time, and then this is called again.
+    if not may_start and contents is none { fail io.error(path, :missing) }
     var collection = from_file(contents)
     report = change(edit collection)
     to_file(collection)

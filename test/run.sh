@@ -30,5 +30,10 @@ cmp conjectures.dat elsewhere/rings.dat
 expect_exit 2 "$PROGRAM" add missing.csv
 expect_text err 'no such file or folder'
 
+ln -s moved.dat link.dat
+expect_exit 2 "$PROGRAM" -c link.dat search
+expect_text err '"link.dat": no such file or folder'
+test ! -e moved.dat
+
 expect_exit 0 "$PROGRAM" --help
 expect_text out usage

@@ -869,6 +869,21 @@ test "any name that a row can give can be removed" with scenarios {
   })
 }
 
+// A version that kept zero-width characters wrote this. It has R, and R with a half-space.
+const file_with_twins = """
+  82cec4e2e2644152817c78624364696dc1766b41314452e2808c817c78624364696dc1766b413260
+  """
+
+test "remove takes out the twin whose name was typed" with scenarios {
+  scenarios.run(main, autostart: false, () => {
+    write_file("conjectures.dat", codec.from_hex(file_with_twins) else panic("it's hex"))
+    expect run_command("export").stdout == "name,dim\nR,1\nR\u{200c},2\n"
+    expect run_command("remove 'R\u{200c}'")
+      == CommandResult { stdout: "Removed R\u{200c}.\n1 example saved.\n" }
+    expect run_command("export").stdout == "name,dim\nR,1\n"
+  })
+}
+
 test "remove takes one name, and no option of the search's" with scenarios {
   arguments = each("", "plane space", "plane --budget 0", "--without dim plane")
   with_collection(() => {

@@ -884,6 +884,36 @@ test "remove takes out the twin whose name was typed" with scenarios {
   })
 }
 
+// Rows read all of these as the first, but an older program may have saved any of them.
+table Spelling | typed: Str {
+  standard     | "ی1"
+  half_space   | "ی1\u{200c}"
+  joiner_first | "\u{200d}ی1"
+  marked       | "ی1\u{200e}"
+  spaced       | " ی1"
+  arabic       | "ي1"
+  persian_one  | "ی۱"
+}
+
+test "remove takes a saved name exactly, and reads any other as rows do" (
+  spellings: List<Spelling>,
+  asked: Spelling,
+) with scenarios {
+  saved = Spelling.all.filter(one => spellings.has(one))
+  meant: Spelling = if saved.has(asked) { asked } else { :standard }
+  scenarios.run(main, autostart: false, () => {
+    _ = store.update("conjectures.dat", may_start: true, (edit collection) => {
+      collection.add(Map.of(saved, one => ("{one.typed}", rows_of("A: n={Int(one)}")["A"])))
+      ""
+    })
+
+    exit_code = run_command("remove '{asked.typed}'").exit_code
+    expect exit_code == if saved.has(meant) { 0 } else { 1 }
+    expect store.load("conjectures.dat").examples.keys()
+      == saved.filter(one => one != meant).map(one => "{one.typed}")
+  })
+}
+
 test "remove takes one name, and no option of the search's" with scenarios {
   arguments = each("", "plane space", "plane --budget 0", "--without dim plane")
   with_collection(() => {

@@ -1,13 +1,6 @@
 # Notes
 
 ## Open questions
-- **Should `remove` take out a counterexample?** The ticket that asked for `remove` makes no exception,
-  but SPEC.md and rules 3 and 4 say that a refuted conjecture keeps its counterexample until that
-  example is corrected. So `remove` refuses one. If a removal should count as a correction, those
-  rules have to change first.
-- **Should `remove` reach a name that an older program saved with a zero-width character at an end?**
-  Names are read as in rows, so today it can't. Typing such a name means the one without that
-  character, and removes that example if it's saved too.
 - **Does it matter if the collection is moved in the very instant that it's replaced?** The standard
   library looks at the file once more, and then renames the new one into place. A move between those
   two goes unnoticed, and the whole collection, never an empty stand-in, is saved under its old name.
@@ -36,6 +29,7 @@
 16. A removal takes out just the example named. The others keep their values and their order, and
     every conjecture keeps its number, its marks and its counterexample. It's saved as in rule 7.
 17. Only `add` ever creates a collection, apart from the instant that the open question describes.
+18. `remove` never takes out another example than the one whose saved name was typed exactly.
 
 ## Other rules
 - `add` refuses a value that differs from the saved one, and `correct` refuses an unknown example.
@@ -56,8 +50,7 @@
   letters, with accents joined to their letters, and without direction marks or surrounding spaces.
 - U+200B, U+200C (the half-space), U+200D, U+2060 and U+FEFF are dropped wherever surrounding spaces
   are, in any mixture. Inside a name they count. A name that was saved with one at an end keeps it,
-  so no row, `remove` or `--without` can name it, and `state` only in a statement that's pasted as
-  printed.
+  so no row or `--without` can name it, and `state` only in a statement that's pasted as printed.
 - A column's name is printed in quotes if it could be misread: if it has a space, a sign, a quote or
   an unmatched parenthesis, starts with a digit or a parenthesis, is `if`, `and` or `not`, or has a
   zero-width character at an end. A quote inside is doubled. `reg(I)` and `max` need none.
@@ -73,8 +66,9 @@
   So `x <= b - c^2` may stand after `x <= b` is refuted by an example without c.
 - No conjecture can be removed. Those about a column whose values were all erased or removed stand,
   even if they were once refuted, and "fit 0 examples".
-- `remove` refuses a counterexample even if another example breaks the same conjectures, and names
-  each of them. An example that breaks a conjecture without being its counterexample can go.
+- A removal isn't a correction, so `remove` refuses a counterexample even if another example breaks
+  the same conjectures, and names each of them. An example that breaks a conjecture without being its
+  counterexample can go.
 - Removing the last example prints `0 examples saved.`, and leaves a collection with its conjectures.
 - An inequality bounds each property that it adds or subtracts, so it isn't proposed again
   rearranged. A multiple is different: `m <= floor(n / 2)` and `n >= 2 * m` may both stand.

@@ -67,8 +67,12 @@ fn run(path: Path, command: Command) -> Text {
         and is_correction(now.examples, was.examples, rows)
         and starts_no_column(now.examples, was.examples)
         and now.remembers(was, name => rows.has(name))
-      :remove(typed) => is_removal(now.examples, was.examples, normalized(typed.text()))
-        and now.conjectures == was.conjectures
+      :remove(typed) => now.conjectures == was.conjectures
+        and if was.examples.has(typed.text()) {
+          is_removal(now.examples, was.examples, typed.text())
+        } else {
+          is_removal(now.examples, was.examples, normalized(typed.text()))
+        }
       else => identical(now.examples, was.examples) and now.remembers(was, _ => false)
     }
   }
@@ -149,7 +153,7 @@ fn run(path: Path, command: Command) -> Text {
       rows = read_rows(file)
       revise(path, search, corrects: true, (edit collection) => collection.correct(rows))
     }
-    :remove(typed) => remove(path, normalized(typed.text()))
+    :remove(typed) => remove(path, typed.text())
     :search(search) => revise(path, search, (edit _collection) => {})
     :state(text) => state(path, text.text())
     :proved(id, source) =>
@@ -191,12 +195,18 @@ fn revise(
   })
 }
 
-fn remove(path: Path, name: Text) -> Text {
+fn remove(path: Path, typed: Str) -> Text {
   store.update(path, (edit collection) => {
+    name = name_to_remove(typed, collection)
     collection.remove(name)
     left = collection.examples.size
     "Removed {in_line(name)}.\n{left.with_noun("example", "examples")} saved.\n"
   })
+}
+
+// An older collection may have a name that today's rules would read as another example's.
+fn name_to_remove(typed: Str, collection: Collection) -> Text {
+  if collection.examples.has(typed) { typed } else { normalized(typed) }
 }
 
 // Enters a statement, and shows it and any new rescue.

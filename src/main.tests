@@ -884,6 +884,16 @@ test "remove takes out the twin whose name was typed" with scenarios {
   })
 }
 
+test "a twin isn't removed in place of a counterexample" with scenarios {
+  scenarios.run(main, autostart: false, () => {
+    write_file("conjectures.dat", codec.from_hex(file_with_twins) else panic("it's hex"))
+    expect run_command(stating("dim <= 1")).stdout.contains("refuted by R\u{200c},")
+    refused = run_command("remove 'R\u{200c}'")
+    expect refused.exit_code == 1 and refused.stderr.contains("is the counterexample to (1)")
+    expect run_command("export").stdout == "name,dim\nR,1\nR\u{200c},2\n"
+  })
+}
+
 // Rows read all of these as the first, but an older program may have saved any of them.
 table Spelling | typed: Str {
   standard     | "ی1"

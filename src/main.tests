@@ -286,6 +286,48 @@ test "a gap that's filled is reported by correct, and not by add" with scenarios
   })
 }
 
+test "a cell that's cleared is reported as kept, until a ? erases it" with scenarios {
+  ending = "\nTried 0 formulas, and then the budget ran out.\n"
+  scenarios.run(main, autostart: false, () => {
+    expect report_of("add", "name,pd,dim\nA,9,2\nB,2,3\nC,,2\n")
+      == "3 examples saved, 3 new.\nNew properties: dim, pd\n{ending}0 standing, 0 refuted.\n"
+    expect run_command("-c unsearched state 'pd <= dim'").stdout
+      == "(1)   pd <= dim\n        stated; refuted by A, where pd is 9 and the bound is 2\n"
+    expect report_of("correct", "name,pd,dim\nC,,3\nB,,\nA,,2\n") == """
+      3 examples saved, 0 new.
+
+      Corrected
+      In C: dim was 2, and is now 3
+
+      Left blank, and kept (? erases a value)
+      In A: pd is still 9
+      In B: dim is still 3
+      In B: pd is still 2
+
+      Tried 0 formulas, and then the budget ran out.
+      0 standing, 1 refuted.
+
+      """
+    expect report_of("correct", "name,dim,pd\nA,,?\n") == """
+      3 examples saved, 0 new.
+
+      Corrected
+      In A: pd was 9, and is now missing
+
+      Left blank, and kept (? erases a value)
+      In A: dim is still 2
+
+      Standing again
+      (1)   pd <= dim
+              stated; fits 1 example; never equal
+
+      Tried 0 formulas, and then the budget ran out.
+      1 standing, 0 refuted.
+
+      """
+  })
+}
+
 table Cell | typed: Str | saved: Str {
   blank    | ""         | "missing"
   unknown  | "?"        | "missing"

@@ -361,6 +361,46 @@ test "a correction lists just the cells that it changed, example by example" (ed
   })
 }
 
+const kept_heading = "Left blank, and kept (? erases a value)"
+
+// Returns the lines under a heading of a report, or none if it has no such section.
+fn section(report: Str, heading: Str) -> List<Text>? {
+  rest = try report.cut_text("\n{heading}\n").1
+  rest.cut_text("\n\n").0.lines().map(line => "{line}")
+}
+
+test "after a correction, each blank cell has no saved value or is listed" (
+  edits: Edits,
+  named_columns: [Bool; 3],
+) with scenarios {
+  // The file has its columns and its rows in another order than the report's, and may lack some.
+  columns = ["c", "name", "b"]
+  given = [0, 1, 2].filter(at => named_columns[at])
+  var added = "ring,c,name,b\nfull,0,0,0\n", corrected = "", expected = List<Text>()
+  for at, row in edits {
+    added += "E{9 - at}," + row.map(cell => cell.added.typed).join(",") + "\n"
+    cells = given.map(position => ",{row[position].corrected.typed}").join("")
+    corrected = "E{9 - at},{cells}\n" + corrected
+    for position in [2, 0, 1] {
+      cell = row[position]
+      if given.has(position) and cell.corrected is :blank and cell.added is :one | :two {
+        expected.push("In E{9 - at}: {columns[position]} is still {cell.added.saved}")
+      }
+    }
+  }
+
+  // The first heading is no column's, even if one has that name, and nor is a blank one.
+  corner = if given.has(1) { "ring" } else { "name" }
+  headings = given.map(position => ",{columns[position]}").join("")
+  corrected = "{corner},{headings}\n{corrected}"
+  scenarios.run(main, autostart: false, () => {
+    _ = report_of("add", added)
+    expect section(report_of("add", added.replace(",1", ",")), kept_heading) is none
+    listed = section(report_of("correct", corrected), kept_heading)
+    expect listed == if expected.is_empty() { none } else { expected }
+  })
+}
+
 test "one collection comes through a series of slips unspoiled" with scenarios {
   ending = "\nTried 0 formulas, and then the budget ran out.\n0 standing, 0 refuted.\n"
   with_collection(() => {

@@ -30,6 +30,7 @@
     every conjecture keeps its number, its marks and its counterexample. It's saved as in rule 7.
 17. Only `add` ever creates a collection, apart from the instant that the open question describes.
 18. `remove` never takes out another example than the one whose saved name was typed exactly.
+19. After `correct`, each cell that was left blank has no saved value, or is listed in the report.
 
 ## Other rules
 - `add` refuses a value that differs from the saved one, and `correct` refuses an unknown example.
@@ -37,6 +38,7 @@
 - `correct` refuses a value or a `?` in a column where no saved example has a value, even if an
   earlier correction erased the last one. It ignores a column whose cells are all blank.
 - `correct` lists the gaps that it filled after that example's other changes. `add` lists none.
+- A column that a file doesn't have has no blank cells, so `correct` lists none of its values as kept.
 - One mistake refuses the whole file. That includes a decimal such as 2.0, a name on two rows, and a
   column that would hold both numbers and labels.
 - If a later row starts with `name` and can't be read, `add` and `correct` say that the headings seem

@@ -9,8 +9,8 @@ import ./news
 import ./notation { NotationError }
 import ./report
 import ./round
-import ./rows { MergeError, Rows, is_addition, is_correction, starts_no_column }
-import ./sheet
+import ./rows { MergeError, is_addition, is_correction, starts_no_column }
+import ./sheet { Sheet }
 import ./spelling { in_line, normalized, trimmed, unmarked }
 import ./statement { Statement }
 import ./store
@@ -60,13 +60,13 @@ fn run(path: Path, command: Command) -> Text {
   // What's saved is what was loaded, with just the change that the command asks for.
   claim before store.to_file(now) {
     last store.from_file returned was and match command {
-      :add(_, _) => last sheet.parse returned rows
-        and is_addition(now.examples, was.examples, rows)
+      :add(_, _) => last sheet.parse returned given
+        and is_addition(now.examples, was.examples, given.rows)
         and now.remembers(was, _ => false)
-      :correct(_, _) => last sheet.parse returned rows
-        and is_correction(now.examples, was.examples, rows)
+      :correct(_, _) => last sheet.parse returned given
+        and is_correction(now.examples, was.examples, given.rows)
         and starts_no_column(now.examples, was.examples)
-        and now.remembers(was, name => rows.has(name))
+        and now.remembers(was, name => given.rows.has(name))
       :remove(typed) => now.conjectures == was.conjectures
         and if was.examples.has(typed.text()) {
           is_removal(now.examples, was.examples, typed.text())
@@ -134,6 +134,15 @@ fn run(path: Path, command: Command) -> Text {
     store.update never called
   }
 
+  // The report of `correct`, and of no other command, goes by its file.
+  claim before news.describe(correction: reported) {
+    if command is :correct(_, _) {
+      last sheet.parse returned given and reported is some(same) and identical(same, given)
+    } else {
+      reported is none
+    }
+  }
+
   // The search gets the budget that was asked for.
   claim before round.conjecture(budget: allowed) {
     command is :add(_, search) | :correct(_, search) | :search(search) and allowed == search.budget
@@ -146,12 +155,12 @@ fn run(path: Path, command: Command) -> Text {
 
   match command {
     :add(file, search) => {
-      rows = read_rows(file)
-      revise(path, search, may_start: true, (edit collection) => collection.add(rows))
+      given = read_sheet(file)
+      revise(path, search, may_start: true, (edit collection) => collection.add(given.rows))
     }
     :correct(file, search) => {
-      rows = read_rows(file)
-      revise(path, search, corrects: true, (edit collection) => collection.correct(rows))
+      given = read_sheet(file)
+      revise(path, search, correction: given, (edit collection) => collection.correct(given.rows))
     }
     :remove(typed) => remove(path, typed.text())
     :search(search) => revise(path, search, (edit _collection) => {})
@@ -170,7 +179,7 @@ fn run(path: Path, command: Command) -> Text {
   }
 }
 
-fn read_rows(file: cli.FileOrDash) -> Rows {
+fn read_sheet(file: cli.FileOrDash) -> Sheet {
   claim before sheet.parse(text) {
     last io.Reader.read_all returned whole and text.bytes == whole
   }
@@ -183,7 +192,7 @@ fn revise(
   path: Path,
   search: Search,
   may_start: Bool = false,
-  corrects: Bool = false,
+  correction: read Sheet? = none,
   change: readonly fn(edit Collection) fails MergeError | Miscomputed,
 ) -> Text {
   store.update(path, may_start, (edit collection) => {
@@ -191,7 +200,7 @@ fn revise(
     change(edit collection)
     without = search.without.map(typed => property_named(typed, collection))
     effort = round.conjecture(edit collection, before, search.budget, without)
-    news.describe(before, collection, effort, corrects)
+    news.describe(before, collection, effort, correction)
   })
 }
 

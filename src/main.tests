@@ -279,6 +279,9 @@ test "a gap that's filled is reported by correct, and not by add" with scenarios
       In B: depth was missing, and is now 1
       In C: depth was 4, and is now 1
 
+      Left blank, and kept (? erases a value)
+      In C: dim is still 4
+
       Tried 0 formulas, and then the budget ran out.
       0 standing, 0 refuted.
 
@@ -355,9 +358,20 @@ test "a correction lists just the cells that it changed, example by example" (ed
   with_collection(() => {
     _ = report_of("add", added)
     printed = report_of("correct", corrected)
-    listed = printed.lines().filter(line => line.starts_with("In ")).map(line => "{line}")
+    listed = section(printed, "Corrected") else []
     expect listed.sorted() == expected
     expect listed.map(line => line.cut(':').0).is_sorted()
+  })
+}
+
+test "a kept value is printed as a corrected one is" with scenarios {
+  scenarios.run(main, autostart: false, () => {
+    _ = report_of("add", "name,بعد,cm,a-b\nيك,−۱۲۳۴۵,بله,۱\n")
+    expect section(report_of("correct", "name,بعد,cm,a-b\nيك, ,\u{200c},\"\"\n"), kept_heading) == [
+      "In یک\u{200e}: a-b is still 1",
+      "In یک\u{200e}: cm is still yes",
+      "In یک\u{200e}: بعد\u{200e} is still -12345",
+    ]
   })
 }
 

@@ -3,16 +3,30 @@ import ./collection { Collection }
 import ./example { Example, Examples, labels_of, properties_of }
 import ./report { entries, equality_cases, names }
 import ./round { Effort }
+import ./sheet { Sheet }
 import ./spelling { in_line }
 
 // What a run did to a conjecture.
 type Fate = proposed | upheld | refuted | still_refuted | refuted_by_another | reinstated
 
-// An addition fills gaps too, but only a correction lists the cells that it changed.
-pub fn describe(before: Collection, after: Collection, effort: Effort, corrects: Bool) -> Text {
+// `correction` is the file that `correct` was given. An addition fills gaps and has blank cells
+// too, but only a correction lists them.
+pub fn describe(
+  before: Collection,
+  after: Collection,
+  effort: Effort,
+  correction: read Sheet?,
+) -> Text {
   proposed = report.most_equalities_first(after, with_fate(:proposed, before, after))
   sections: List<(Str, Text)> = [
-    ("Corrected", if corrects { corrections(before.examples, after.examples) } else { "" }),
+    (
+      "Corrected",
+      if correction is none { "" } else { corrections(before.examples, after.examples) },
+    ),
+    (
+      "Left blank, and kept (? erases a value)",
+      if correction is some(sheet) { kept_values(sheet, after.examples) } else { "" },
+    ),
     ("Refuted", entries(after, with_fate(:refuted, before, after))),
     (
       "Still refuted, by another example",
@@ -78,6 +92,27 @@ fn changed_columns(was: Example, now: Example) -> List<Text> {
   replaced = was.values.keys().filter(column => now.values.get(column) != was.values.get(column))
   filled = now.values.keys().filter(column => not was.values.has(column))
   replaced + filled
+}
+
+fn kept_values(sheet: Sheet, examples: Examples) -> Text {
+  var text = ""
+  for name, example in examples {
+    for column in kept_columns(sheet, name, example) {
+      text += "In {in_line(name)}: {in_line(column)} is still {value_in(example, column)}\n"
+    }
+  }
+
+  text
+}
+
+fn kept_columns(sheet: Sheet, name: Text, example: Example) -> List<Text> {
+  // No blank cell that has a saved value is left out, and nothing else is listed.
+  claim every column: Text {
+    result.has(column) == (sheet.leaves_blank(name, column) and example.values.has(column))
+  }
+
+  row = sheet.rows.get(name) else return []
+  sheet.columns.filter(column => not row.has(column) and example.values.has(column)).sorted()
 }
 
 fn value_in(example: Example, column: Str) -> Text {

@@ -6,6 +6,13 @@ import ./example { Examples, Value, labels_of, properties_of }
 import ./rows { Row, Rows }
 import ./spelling { normalized }
 
+// `columns` has the headings after the first. A row has no entry for those that it leaves blank.
+pub data Sheet { columns: List<Text>, rows: Rows }
+
+pub spec fn Sheet.leaves_blank(self, name: Text, column: Text) -> Bool {
+  @columns.has(column) and @rows.get(name) is some(row) and not row.has(column)
+}
+
 pub data SheetError { line: Int, problem: Problem, is_at_repeated_headings: Bool = false }
 
 pub type Problem =
@@ -40,9 +47,9 @@ pub SheetError is Shown {
   }
 }
 
-pub fn parse(text: Str) -> Rows {
+pub fn parse(text: Str) -> Sheet {
   claim if succeeds {
-    last parse_rows(read) returned rows and read == text and identical(rows, result)
+    last parse_rows(read) returned sheet and read == text and identical(sheet, result)
   }
 
   {
@@ -89,7 +96,7 @@ fn is_value(cell: Str) -> Bool {
   true
 }
 
-fn parse_rows(text: Str) -> Rows {
+fn parse_rows(text: Str) -> Sheet {
   // The text is read to its end. Every read but the headings' and the last gives `add_row` a row.
   claim if succeeds { last csv.Reader.next returned false }
   claim if succeeds {
@@ -98,7 +105,7 @@ fn parse_rows(text: Str) -> Rows {
 
   claim if succeeds {
     every add_row(_, _, cells) returned _ {
-      cells.all(cell => cell.is_empty()) or result.has(cells[0])
+      cells.all(cell => cell.is_empty()) or result.rows.has(cells[0])
     }
   }
 
@@ -119,7 +126,7 @@ fn parse_rows(text: Str) -> Rows {
     fail SheetError { line: reader.line, problem }
   }
 
-  rows
+  Sheet { columns: reader.names[1..], rows }
 }
 
 // Whatever ends the first heading is the separator. Counting would be misled by K(2,3) or |G|.

@@ -8,28 +8,28 @@ fn refusal(text: Str) -> Text {
 }
 
 test "cells are numbers, labels, unknown or blank" {
-  expect parse("name,dim,cm\nA, -3 ,Yes\n,,\nB,,FALSE\nC,?,\n")
+  expect parse("name,dim,cm\nA, -3 ,Yes\n,,\nB,,FALSE\nC,?,\n").rows
     == rows_of("A: dim=-3 cm=yes; B: cm=no; C: dim=?")
 }
 
 test "a spreadsheet's separators, byte-order mark and spare column are accepted" {
   text = "\u{feff}name|dim|\r\nK(2,3)|3|\r\n".replace("|", each(";", "\t"))
-  expect parse(text) == rows_of("K(2,3): dim=3")
-  expect parse("name,|G|\nS3,6") == rows_of("S3: |G|=6")
+  expect parse(text).rows == rows_of("K(2,3): dim=3")
+  expect parse("name,|G|\nS3,6").rows == rows_of("S3: |G|=6")
 }
 
 test "a quoted first heading may hold another separator" {
-  expect parse("\"ring, ideal\";dim\nA;3") == rows_of("A: dim=3")
+  expect parse("\"ring, ideal\";dim\nA;3").rows == rows_of("A: dim=3")
 }
 
 test "Persian digits and answers are understood" {
-  expect parse("نام,بعد,كامل\nمثال ۱,\u{200e}−۱۲,بله\nB,؟,خير\n")
+  expect parse("نام,بعد,كامل\nمثال ۱,\u{200e}−۱۲,بله\nB,؟,خير\n").rows
     == rows_of("مثال 1: بعد=-12 کامل=yes; B: بعد=? کامل=no")
 }
 
 test "a number may have any length" {
   digits = "7".repeat(6000)
-  expect parse("name,order\nM,{digits}")["M"]["order"]?.text() == digits
+  expect parse("name,order\nM,{digits}").rows["M"]["order"]?.text() == digits
 }
 
 test "a number that may have been rounded is refused" {
@@ -79,7 +79,7 @@ test "damaged text is read or refused, without a panic" (position: u8, inserted:
 
 test "written examples read back" {
   examples = each("K(2,3): dim=-3 cm=yes; B: cm=no; C:", "A: name=1")
-  expect parse(write(examples_of(examples))) == rows_of(examples)
+  expect parse(write(examples_of(examples))).rows == rows_of(examples)
 }
 
 table Name        | typed: Str {
@@ -107,7 +107,7 @@ test "every export reads back, whatever its names and however few its values" (
     row[entry.column.typed] = value_of("{number}")
   }
 
-  expect parse(write(examples)) == expected
+  expect parse(write(examples)).rows == expected
 }
 
 fn quoted(cell: Str) -> Text { "\"" + cell.replace("\"", "\"\"") + "\"" }
@@ -123,14 +123,14 @@ test "a name that was accepted reads back from an export, however it was typed" 
   })
 
   // A blank or unprintable name is never saved, so it can't be exported.
-  rows = parse(",{cells[0]}\n{cells[1]},3") catch e {
+  rows = (parse(",{cells[0]}\n{cells[1]},3").rows) catch e {
     expect e.problem is :no_heading(_) | :no_name | :unprintable_name
     return
   }
 
   // The example is saved already, since `add` wouldn't start one that's called `name`.
   saved = Map.of(rows.keys(), known => (known, Example {}))
-  expect parse(write(with_additions(saved, rows))) == rows
+  expect parse(write(with_additions(saved, rows))).rows == rows
 }
 
 test "what's quoted has no say in the separator" (heading: List<Name>, column: Name, name: Name) {
@@ -141,7 +141,7 @@ test "what's quoted has no say in the separator" (heading: List<Name>, column: N
   if column is :unknown | :digit {
     expect parse(text) fails SheetError { line: 1, problem: :values_for_headings, .. }
   } else {
-    expect parse(text)[name.typed][column.typed] == value_of("3")
+    expect parse(text).rows[name.typed][column.typed] == value_of("3")
   }
 }
 
@@ -171,7 +171,7 @@ test "each cell lands in its own row and column" (cells: List<Cell>) {
     expected.push(meant)
   }
 
-  expect parse(text) == rows_of(expected.join(";"))
+  expect parse(text).rows == rows_of(expected.join(";"))
 }
 
 table FirstCell | typed: Str       | marks_headings: Bool {
@@ -198,12 +198,12 @@ test "a first row with a value is refused, unless it starts with name or a blank
   var cells: List<Text> = List.filled_by(words.size, at => if words[at] { "{at}no" } else { "" })
   separator = each(",", ";", "\t")
   first_row = start.typed + separator
-  expect parse(first_row + cells.join(separator)) == Rows()
+  expect parse(first_row + cells.join(separator)).rows == Rows()
 
   value = each(written_values)
   cells.insert(Int(position) % (cells.size + 1), value)
   if start.marks_headings {
-    expect parse(first_row + cells.join(separator)) == Rows()
+    expect parse(first_row + cells.join(separator)).rows == Rows()
   } else {
     // An example may well have the same value twice, as headings can't.
     if each(false, true) { cells.push(value) }

@@ -30,7 +30,15 @@ def send(command, rows):
     lines = [["name"] + COLUMNS]
     lines += [[name] + [row[c] for c in COLUMNS] for name, row in rows.items()]
     # The budget allows just the formulas a and b.
-    run(command, "-", "--budget", "2", rows="".join(",".join(line) + "\n" for line in lines))
+    text = "".join(",".join(line) + "\n" for line in lines)
+    report = run(command, "-", "--budget", "2", rows=text)
+    kept = [
+        f"In {name}: {column} is still {example[column]}"
+        for name, example in saved.items()
+        for column in sorted(example)
+        if command == "correct" and name in rows and rows[name][column] == ""
+    ]
+    assert [line for line in report.splitlines() if " is still " in line] == kept
     for name, row in rows.items():
         example = saved.setdefault(name, {})
         for column, cell in row.items():

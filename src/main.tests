@@ -296,6 +296,8 @@ test "a cell that's cleared is reported as kept, until a ? erases it" with scena
       == "3 examples saved, 3 new.\nNew properties: dim, pd\n{ending}0 standing, 0 refuted.\n"
     expect run_command("-c unsearched state 'pd <= dim'").stdout
       == "(1)   pd <= dim\n        stated; refuted by A, where pd is 9 and the bound is 2\n"
+    expect run_command("-c unsearched list --stated")
+      == CommandResult { stdout: "No stated conjecture is standing.\n" }
     expect report_of("correct", "name,pd,dim\nC,,3\nB,,\nA,,2\n") == """
       3 examples saved, 0 new.
 
@@ -328,6 +330,8 @@ test "a cell that's cleared is reported as kept, until a ? erases it" with scena
       1 standing, 0 refuted.
 
       """
+    expect run_command("-c unsearched refuted --stated")
+      == CommandResult { stdout: "No stated conjecture is refuted.\n" }
   })
 }
 
@@ -634,8 +638,8 @@ fn listed_ids(command: Str) -> Text {
 test "the lists can be limited to what we stated" with scenarios {
   with_collection(() => {
     expect run_command("add second.csv --budget 0").exit_code == 0
-    expect run_command("list --stated").stdout == "No conjecture is standing.\n"
-    expect run_command("refuted --stated").stdout == "No conjecture is refuted.\n"
+    expect run_command("list --stated").stdout == "No stated conjecture is standing.\n"
+    expect run_command("refuted --stated").stdout == "No stated conjecture is refuted.\n"
     for text in ["dim <= 9", "dim >= 2", "depth >= 2", "depth >= 0"] {
       expect run_command(stating(text)).exit_code == 0
     }

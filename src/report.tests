@@ -1,5 +1,5 @@
-import ./helpers { depth_at_least_dim, depth_at_most_dim, rows_of }
-import ./statement { Condition }
+import ./helpers { depth_at_least_dim, depth_at_most_dim, examples_of, rows_of }
+import ./statement { Condition, Direction }
 
 fn sample() -> Collection {
   var collection = Collection.new()
@@ -42,4 +42,40 @@ test "an id names a conjecture that exists" {
 test "an id may be typed as it's printed" {
   expect position_of(each("(3)", " (۳) "), sample()) == 2
   expect position_of(each("(3", "3)", "((3))", "()", "(4)"), sample()) is none
+}
+
+type Status = open | theorem | refuted
+data Drawn { status: Status, is_stated: Bool }
+type SomeDrawn = List<Drawn> where it.size <= 4
+
+fn collection_of(drawn: [Drawn]) -> Collection {
+  conjectures = List.filled_by(drawn.size, at => {
+    direction: Direction = if drawn[at].status is :refuted { :at_least } else { :at_most }
+    Conjecture {
+      statement: Statement { target: "depth", direction, bound: :constant(9) },
+      counterexample: if drawn[at].status is :refuted { "A" } else { none },
+      source: if drawn[at].status is :theorem { "a book" } else { none },
+      is_stated: drawn[at].is_stated,
+    }
+  })
+
+  Collection.restore(examples_of("A: depth=1"), conjectures) else panic("they agree")
+}
+
+test "a list has all that it's asked for, or else truly says that there's none" (
+  drawn: SomeDrawn,
+  only_stated: Bool,
+) {
+  collection = collection_of(drawn)
+  (status, word, printed) = each(
+    (Status.open, "standing", standing(collection, only_stated)),
+    (Status.refuted, "refuted", refuted(collection, only_stated)),
+  )
+
+  wanted = drawn.count(one => one.status == status and (one.is_stated or not only_stated))
+  expect printed.lines().count(line => line.starts_with("(")) == wanted
+  if wanted == 0 {
+    subject = if only_stated { "stated conjecture" } else { "conjecture" }
+    expect printed == "No {subject} is {word}.\n"
+  }
 }

@@ -95,5 +95,6 @@
 - Stating a refuted conjecture again only marks it, and looks for no rescue. A rescue isn't marked as
   stated unless we state it.
 - A source is saved as it's typed, but without direction marks or surrounding spaces.
-- `list` and `refuted` have one line for an empty list, with or without `--stated`.
+- An empty list is `No conjecture is standing.` or `No conjecture is refuted.`, and with `--stated`
+  it's `No stated conjecture is …`, whatever else is saved. Theorems don't count as standing there.
 - "now also equal in" is never preceded by `stated; ` or `proved (SOURCE); `.

@@ -27,13 +27,13 @@ pub fn position_of(id: Str, collection: Collection) -> Int? {
 
 pub fn standing(collection: Collection, only_stated: Bool = false) -> Text {
   positions = positions_to_list(collection, only_stated, one => one.is_open())
-  if positions.is_empty() { return "No conjecture is standing.\n" }
+  if positions.is_empty() { return none_is("standing", only_stated) }
   entries(collection, most_equalities_first(collection, positions))
 }
 
 pub fn refuted(collection: Collection, only_stated: Bool = false) -> Text {
   positions = positions_to_list(collection, only_stated, one => not one.is_standing())
-  if positions.is_empty() { return "No conjecture is refuted.\n" }
+  if positions.is_empty() { return none_is("refuted", only_stated) }
   entries(collection, positions)
 }
 
@@ -41,6 +41,10 @@ pub fn theorems(collection: Collection) -> Text {
   positions = positions_to_list(collection, only_stated: false, one => one.is_theorem())
   if positions.is_empty() { return "No theorem is recorded.\n" }
   entries(collection, positions)
+}
+
+fn none_is(status: Str, only_stated: Bool) -> Text {
+  if only_stated { "No stated conjecture is {status}.\n" } else { "No conjecture is {status}.\n" }
 }
 
 fn positions_to_list(

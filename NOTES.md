@@ -1,46 +1,37 @@
 # Notes
 
-## Open questions
-- **Does it matter if the collection is moved in the very instant that it's replaced?** The standard
-  library looks at the file once more, and then renames the new one into place. A move between those
-  two goes unnoticed, and the whole collection, never an empty stand-in, is saved under its old name.
-  Closing that gap takes a lock and a save of our own, and a kind of rename that NFS doesn't have.
-
 ## Rules that must always hold
-1. No saved example breaks a standing conjecture, in exact arithmetic, however large its numbers.
+1. No saved example breaks a standing conjecture or a theorem, whether it was found or stated, in
+   exact arithmetic, however large its numbers. Only `reopen` takes a theorem's mark off.
 2. A missing number or label counts neither for nor against a conjecture.
-3. A refuted conjecture names a saved example that really breaks it.
-4. It keeps that counterexample, and never stands again, unless we correct that example.
-5. Adding rows takes in all of them, and never changes, loses or invents a value.
-6. A bound that the search proposes is sharper, on some example, than those that we had. The first
+3. A refuted conjecture, found or stated, names a saved example that really breaks it. It keeps that
+   counterexample, and never stands again, unless we correct that example.
+4. Adding rows takes in all of them, and never changes, loses or invents a value.
+5. A correction stores the values given, keeps all the others, and never starts a column. Its report
+   lists every cell that it changed, and every blank cell that has a saved value.
+6. A removal takes out just the example named, which is the one whose saved name was typed exactly,
+   if there is one. The others keep their values and their order, and every conjecture keeps its
+   number, its marks and its counterexample.
+7. A bound that the search proposes is sharper, on some example, than those that we had. The first
    rescue of a conjecture that has just fallen needn't be, and a run with `--without` doesn't compare
    with the bounds that mention what it leaves out.
-7. A run is saved whole or not at all, even if the power fails or a colleague runs at the same time.
-8. A correction stores the values given, keeps all the others, and never starts a column. Its report
-   lists every cell that it changed.
-9. A search tries no more formulas than `--budget` allows, apart from rescues.
-10. One damaged byte, or a missing end, never passes for our data in a file that has a checksum.
-11. A refused file, statement, source or removal changes nothing.
-12. `add` accepts every export of a collection that was begun under today's rules for names. One of
+8. A search tries no more formulas than `--budget` allows, apart from rescues.
+9. A run is saved whole or not at all, even if the power fails or a colleague runs at the same time.
+   One that's refused changes nothing.
+10. Only `add` ever creates a collection. But one that's moved in the very instant of saving may be
+    saved again, whole, under its old name.
+11. One damaged byte, or a missing end, never passes for our data in a file that has a checksum.
+12. An older program's collection opens with all that it had.
+13. `add` accepts every export of a collection that was begun under today's rules for names. One of
     those is that `add` never starts an example called `name`.
-13. No saved example breaks a theorem, and only `reopen` takes its mark off.
 14. A printed statement can be pasted into `state`, and means that same conjecture. No two print alike.
-15. These rules hold for stated conjectures too, and an older collection opens with all that it had.
-16. A removal takes out just the example named. The others keep their values and their order, and
-    every conjecture keeps its number, its marks and its counterexample. It's saved as in rule 7.
-17. Only `add` ever creates a collection, apart from the instant that the open question describes.
-18. `remove` never takes out another example than the one whose saved name was typed exactly.
-19. After `correct`, each cell that was left blank has no saved value, or is listed in the report.
 
 ## Other rules
-- `add` refuses a value that differs from the saved one, and `correct` refuses an unknown example.
-  A blank cell changes nothing in either, and nor does `?` in `add`.
-- `correct` refuses a value or a `?` in a column where no saved example has a value, even if an
-  earlier correction erased the last one. It ignores a column whose cells are all blank.
-- `correct` lists the gaps that it filled after that example's other changes. `add` lists none.
-- A column that a file doesn't have has no blank cells, so `correct` lists none of its values as kept.
-- One mistake refuses the whole file. That includes a decimal such as 2.0, a name on two rows, and a
-  column that would hold both numbers and labels.
+- `add` refuses a value that differs from the saved one, and takes a `?` as it does a blank cell.
+- `correct` refuses a `?` too in a column where no saved example has a value, even if an earlier
+  correction erased the last one. It ignores a column whose cells are all blank.
+- `correct` lists the gaps that it filled after that example's other changes.
+- One mistake, such as the decimal 2.0 or a name on two rows, refuses the whole file.
 - If a later row starts with `name` and can't be read, `add` and `correct` say that the headings seem
   to be repeated, and then what's wrong with the row.
 - If an older program saved an example called `name`, `add` takes rows for it as for any other, and
@@ -57,8 +48,7 @@
   an unmatched parenthesis, starts with a digit or a parenthesis, is `if`, `and` or `not`, or has a
   zero-width character at an end. A quote inside is doubled. `reg(I)` and `max` need none.
 - An invisible left-to-right mark follows each Persian name in a report.
-- A conjecture keeps its number for good, even when it's refuted or stands again. Its rescues go on
-  standing when it does.
+- A conjecture's rescues go on standing when it stands again.
 - A conjecture goes on standing when a sharper one is found, and a run has no cap on the bounds that
   it keeps.
 - If a counterexample is corrected and another saved example breaks the conjecture too, it stays
@@ -71,7 +61,6 @@
 - A removal isn't a correction, so `remove` refuses a counterexample even if another example breaks
   the same conjectures, and names each of them. An example that breaks a conjecture without being its
   counterexample can go.
-- Removing the last example prints `0 examples saved.`, and leaves a collection with its conjectures.
 - An inequality bounds each property that it adds or subtracts, so it isn't proposed again
   rearranged. A multiple is different: `m <= floor(n / 2)` and `n >= 2 * m` may both stand.
   That goes by the terms as they're written, even if a stated formula repeats a property.
@@ -97,4 +86,3 @@
 - A source is saved as it's typed, but without direction marks or surrounding spaces.
 - An empty list is `No conjecture is standing.` or `No conjecture is refuted.`, and with `--stated`
   it's `No stated conjecture is …`, whatever else is saved. Theorems don't count as standing there.
-- "now also equal in" is never preceded by `stated; ` or `proved (SOURCE); `.

@@ -14,6 +14,9 @@ const first = "name,depth,dim,cm\nplane,2,2,yes\nspace,3,3,yes\n"
 const second = "name,depth,dim,cm\ntwo planes,1,2,no\n"
 const mended = "name,depth\ntwo planes,2\n"
 
+// Runs a test's commands on a machine that has no files.
+fn with_no_collection(scene: fn()) { scenarios.run(main, autostart: false, scene: scene) }
+
 // Runs a test's commands on a machine where first.csv has been added. Its budget allows just the
 // formulas depth and dim, so (1) is dim <= depth and (2) is depth <= dim.
 fn with_collection(scene: fn()) {
@@ -28,19 +31,11 @@ fn refusal(exit_code: u8, message: Str) -> CommandResult {
   CommandResult { exit_code, stderr: "conjectures: {message}\n" }
 }
 
-// Gives rows to a second collection, which starts empty and is never searched.
+// Gives rows to `add` or `correct`, with no budget for a search, and returns the report.
 fn report_of(command: Str, rows: Str) -> Text {
-  ran = run_command("-c unsearched {command} - --budget 0", input: rows)
+  ran = run_command("{command} - --budget 0", input: rows)
   expect ran.exit_code == 0
   ran.stdout
-}
-
-// Expects that second collection to refuse the rows, and its file to stay as it was.
-fn expect_refused(command: Str, rows: Str, naming: Str) {
-  saved = read_file_bytes("unsearched")
-  ran = run_command("-c unsearched {command} - --budget 0", input: rows)
-  expect ran.exit_code == 1 and ran.stdout == "" and ran.stderr.contains(naming)
-  expect read_file_bytes("unsearched") == saved
 }
 
 test "examples are remembered from run to run" with scenarios {
@@ -105,10 +100,10 @@ test "neither a search nor a correction brings back what's still broken" with sc
 }
 
 test "a refuted bound doesn't return with a property that makes no difference" with scenarios {
-  with_collection(() => {
+  with_no_collection(() => {
     rows = "name,a,x\nA,-5,0\nB,7,0\nC,-3,9\nD,0,4\n"
-    expect run_command("-c ax add -", input: rows).stdout.contains("(1)   x >= 0\n")
-    printed = run_command("-c ax add -", input: "name,a,x\nE,,-1\n").stdout
+    expect run_command("add -", input: rows).stdout.contains("(1)   x >= 0\n")
+    printed = run_command("add -", input: "name,a,x\nE,,-1\n").stdout
     expect printed.contains("Refuted\n(1)   x >= 0\n")
     expect not printed.contains("x >= min(a^2, 0)")
   })
@@ -131,10 +126,10 @@ test "what doesn't exist can't be shown or searched" with scenarios {
 }
 
 test "Persian names are matched across keyboards, and printed left to right" with scenarios {
-  with_collection(() => {
-    expect run_command("-c fa add - --budget 2", input: "نام,عمق,بعد\nيك,۱,\n").exit_code == 0
-    expect run_command("-c fa add - --budget 2", input: "نام,بعد\nیک,۱\n").exit_code == 0
-    expect run_command("-c fa show 2").stdout
+  with_no_collection(() => {
+    expect run_command("add - --budget 2", input: "نام,عمق,بعد\nيك,۱,\n").exit_code == 0
+    expect run_command("add - --budget 2", input: "نام,بعد\nیک,۱\n").exit_code == 0
+    expect run_command("show 2").stdout
       == "(2)   عمق\u{200e} <= بعد\u{200e}\n        fits 1 example; equal in 1: یک\u{200e}\n"
   })
 }
@@ -149,19 +144,19 @@ test "a stray half-space makes no twin of an example or a column" with scenarios
 }
 
 test "leaving out a property uncovers the bounds that its identity hid" with scenarios {
-  with_collection(() => {
+  with_no_collection(() => {
     rows = "name,depth,pd,n\nA,8,8,16\nB,5,20,25\nC,23,24,47\n"
-    printed = run_command("-c ab add -", input: rows).stdout
+    printed = run_command("add -", input: rows).stdout
     expect printed.contains("n <= depth + pd") and not printed.contains("n >= 2 * depth\n")
-    expect run_command("-c ab search --without pd").stdout.contains("n >= 2 * depth\n")
-    expect run_command("-c ab search --without PD") == refusal(1, "there's no property PD")
+    expect run_command("search --without pd").stdout.contains("n >= 2 * depth\n")
+    expect run_command("search --without PD") == refusal(1, "there's no property PD")
   })
 }
 
 test "an export can be added again, even if no example has a value yet" with scenarios {
-  with_collection(() => {
-    expect run_command("-c planned add -", input: "name,dim\nA,?\nB,\n").exit_code == 0
-    exported = run_command("-c planned export").stdout
+  with_no_collection(() => {
+    expect run_command("add -", input: "name,dim\nA,?\nB,\n").exit_code == 0
+    exported = run_command("export").stdout
     expect run_command("-c copied add -", input: exported).stdout.starts_with("2 examples saved")
   })
 }
@@ -191,22 +186,27 @@ test "rows with a mistake are refused whole" with scenarios {
   })
 }
 
+const missing_headings =
+  "line 1: the headings seem to be missing. Start with a row like name,dim,depth"
+
 test "a file without headings is refused" with scenarios {
   command = each("add", "correct")
   with_collection(() => {
     expect run_command("{command} -", input: "skew lines,2,1,no\nplane,3,3,yes\n")
-      == refusal(1, "line 1: the headings seem to be missing. Start with a row like name,dim,depth")
+      == refusal(1, missing_headings)
     expect run_command("export").stdout == first
   })
 }
 
+const repeated_headings = "the headings seem to be repeated. A new example can't be called `name`"
+
 test "repeated headings don't become an example" with scenarios {
-  with_collection(() => {
+  with_no_collection(() => {
     joined = "name,0,1,2\nK3,1,3,2\nname,0,1,2\nC4,1,4,4\n"
-    expect_refused("add", joined, naming: "the headings seem to be repeated")
+    expect_refusal("add -", repeated_headings, input: joined)
     _ = report_of("add", "name,0,1,2\nK3,1,3,2\n")
-    expect run_command("-c unsearched " + stating(`"0" >= 1`)).exit_code == 0
-    expect_refused("add", joined, naming: "the headings seem to be repeated")
+    expect run_command(stating(`"0" >= 1`)).exit_code == 0
+    expect_refusal("add -", repeated_headings, input: joined)
   })
 }
 
@@ -246,7 +246,7 @@ test "tables that are joined are refused, or give just their own examples" (
   tables = [top, Table { ..top, corner: each(Corner.all) }] + later
   names = List.filled_by(tables.size, at => "E{at}")
   joined = List.filled_by(tables.size, at => tables[at].with_example(names[at])).join("")
-  scenarios.run(main, autostart: false, () => {
+  with_no_collection(() => {
     ran = run_command("add - --budget 0", input: joined)
     if ran.exit_code == 0 {
       exported = run_command("export").stdout
@@ -261,14 +261,14 @@ test "a correction under a misspelled heading is refused" with scenarios {
   (column, cell) = each(("dpeth", "?"), ("Depth", "1"))
   with_collection(() => {
     expect run_command("correct -", input: "name,dim,{column}\nplane,5,\nspace,,{cell}\n")
-      == refusal(1, "no saved example has a value for {column}. To start that column, use `add`")
+      == refusal(1, no_such_column(column))
     expect run_command("correct -", input: "name,dim,{column}\nplane,2,\n").exit_code == 0
     expect run_command("export").stdout == first
   })
 }
 
 test "a gap that's filled is reported by correct, and not by add" with scenarios {
-  with_collection(() => {
+  with_no_collection(() => {
     _ = report_of("add", "name,dim,depth\nA,2,2\nB,3,\nC,,4\n")
     expect report_of("add", "name,dim\nC,4\n").starts_with("3 examples saved, 0 new.\n\nTried")
     expect report_of("correct", "name,dim,depth\nB,2,1\nC,,1\n") == """
@@ -291,12 +291,12 @@ test "a gap that's filled is reported by correct, and not by add" with scenarios
 
 test "a cell that's cleared is reported as kept, until a ? erases it" with scenarios {
   ending = "\nTried 0 formulas, and then the budget ran out.\n"
-  scenarios.run(main, autostart: false, () => {
+  with_no_collection(() => {
     expect report_of("add", "name,pd,dim\nA,9,2\nB,2,3\nC,,2\n")
       == "3 examples saved, 3 new.\nNew properties: dim, pd\n{ending}0 standing, 0 refuted.\n"
-    expect run_command("-c unsearched state 'pd <= dim'").stdout
+    expect run_command("state 'pd <= dim'").stdout
       == "(1)   pd <= dim\n        stated; refuted by A, where pd is 9 and the bound is 2\n"
-    expect run_command("-c unsearched list --stated")
+    expect run_command("list --stated")
       == CommandResult { stdout: "No stated conjecture is standing.\n" }
     expect report_of("correct", "name,pd,dim\nC,,3\nB,,\nA,,2\n") == """
       3 examples saved, 0 new.
@@ -330,7 +330,7 @@ test "a cell that's cleared is reported as kept, until a ? erases it" with scena
       1 standing, 0 refuted.
 
       """
-    expect run_command("-c unsearched refuted --stated")
+    expect run_command("refuted --stated")
       == CommandResult { stdout: "No stated conjecture is refuted.\n" }
   })
 }
@@ -359,7 +359,7 @@ test "a correction lists just the cells that it changed, example by example" (ed
     }
   }
 
-  with_collection(() => {
+  with_no_collection(() => {
     _ = report_of("add", added)
     printed = report_of("correct", corrected)
     listed = section(printed, "Corrected") else []
@@ -369,7 +369,7 @@ test "a correction lists just the cells that it changed, example by example" (ed
 }
 
 test "a kept value is printed as a corrected one is" with scenarios {
-  scenarios.run(main, autostart: false, () => {
+  with_no_collection(() => {
     _ = report_of("add", "name,بعد,cm,a-b\nيك,−۱۲۳۴۵,بله,۱\n")
     expect section(report_of("correct", "name,بعد,cm,a-b\nيك, ,\u{200c},\"\"\n"), kept_heading) == [
       "In یک\u{200e}: a-b is still 1",
@@ -411,7 +411,7 @@ test "after a correction, each blank cell has no saved value or is listed" (
   corner = if given.has(1) { "ring" } else { "name" }
   headings = given.map(position => ",{columns[position]}").join("")
   corrected = "{corner},{headings}\n{corrected}"
-  scenarios.run(main, autostart: false, () => {
+  with_no_collection(() => {
     _ = report_of("add", added)
     expect section(report_of("add", added.replace(",1", ",")), kept_heading) is none
     listed = section(report_of("correct", corrected), kept_heading)
@@ -421,20 +421,24 @@ test "after a correction, each blank cell has no saved value or is listed" (
 
 test "one collection comes through a series of slips unspoiled" with scenarios {
   ending = "\nTried 0 formulas, and then the budget ran out.\n0 standing, 0 refuted.\n"
-  with_collection(() => {
-    expect_refused("add", "skew lines,2,1,no\nplane,3,3,yes\n", naming: "headings")
+  with_no_collection(() => {
+    expect_refusal("add -", missing_headings, input: "skew lines,2,1,no\nplane,3,3,yes\n")
     expect report_of("add", "name,0,dim,depth\nA,1,2,2\nحلقه,1,3,\nC,1,1,4\n")
       == "3 examples saved, 3 new.\nNew properties: 0, depth, dim\n{ending}"
-    expect_refused("correct", "name,dpeth\nC,?\n", naming: "dpeth")
-    expect_refused("correct", "name,dim,Depth\nA,5,\nC,,1\n", naming: "Depth")
-    expect_refused("add", "name,dim\nحلقه\u{200c},4\n", naming: "correct")
+    expect_refusal("correct -", no_such_column("dpeth"), input: "name,dpeth\nC,?\n")
+    expect_refusal("correct -", no_such_column("Depth"), input: "name,dim,Depth\nA,5,\nC,,1\n")
+    expect_refusal(
+      "add -",
+      "حلقه is saved with dim = 3, not 4. To change it, use `correct`",
+      input: "name,dim\nحلقه\u{200c},4\n",
+    )
     expect report_of("correct", "ring,depth\u{200c},reg\n\u{200b} حلقه\u{200c} ,1,\nC,1,\nA,2,\n")
       == "3 examples saved, 0 new.\n\nCorrected\n"
         + "In حلقه\u{200e}: depth was missing, and is now 1\n"
         + "In C: depth was 4, and is now 1\n{ending}"
     expect report_of("add", "ring,dim\nنیم\u{200c}گروه,1\nنیمگروه,2\n")
       == "5 examples saved, 2 new.\n{ending}"
-    expect run_command("-c unsearched export").stdout
+    expect run_command("export").stdout
       == "name,0,depth,dim\nA,1,2,2\nحلقه,1,1,3\nC,1,1,1\nنیم\u{200c}گروه,,,1\nنیمگروه,,,2\n"
   })
 }
@@ -444,6 +448,10 @@ fn expect_refusal(command: Str, message: Str, input: Str = "") {
   saved = read_file_bytes("conjectures.dat")
   expect run_command(command, input: input) == refusal(1, message)
   expect read_file_bytes("conjectures.dat") == saved
+}
+
+fn no_such_column(column: Str) -> Text {
+  "no saved example has a value for {column}. To start that column, use `add`"
 }
 
 fn miscomputed(lines: [Str]) -> Text {
@@ -671,7 +679,7 @@ fn no_such_file(path: Str) -> CommandResult { refusal(2, "\"{path}\": no such fi
 
 test "correct doesn't take a missing collection for an empty one" with scenarios {
   rows = each("name,dim\n", "name,depth\nK3,1\n")
-  scenarios.run(main, autostart: false, () => {
+  with_no_collection(() => {
     expect run_command("correct - --budget 0", input: rows) == no_such_file("conjectures.dat")
     expect run_command("-c typo.dat correct -", input: rows) == no_such_file("typo.dat")
     expect read_file_bytes("conjectures.dat") is none and read_file_bytes("typo.dat") is none
@@ -680,7 +688,7 @@ test "correct doesn't take a missing collection for an empty one" with scenarios
 
 test "a link to a collection that was moved isn't an empty collection" with scenarios {
   command = each("search", "remove K3", "state 'dim <= 3'", "proved 1 Bruns", "reopen 1")
-  scenarios.run(main, autostart: false, () => {
+  with_no_collection(() => {
     file_details.make_symlink("moved.dat", "conjectures.dat")
     expect run_command(command) == no_such_file("conjectures.dat")
     expect run_command("list") == no_such_file("conjectures.dat")
@@ -704,7 +712,7 @@ const every_command: List<Str> = [
 
 test "only add starts a collection, however it came to be missing" with scenarios {
   path = each("typo", "link", "link_to_link", "nowhere/rings", "link_to_nowhere")
-  scenarios.run(main, autostart: false, () => {
+  with_no_collection(() => {
     file_details.make_symlink("moved", "link")
     file_details.make_symlink("link", "link_to_link")
     file_details.make_symlink("nowhere/rings", "link_to_nowhere")
@@ -770,17 +778,17 @@ test "a collection that's moved away during a run isn't started afresh" with sce
 
 test "every command refuses a damaged collection, and leaves it alone" with scenarios {
   command = each(every_command)
-  with_collection(() => {
+  with_no_collection(() => {
     rows = "name,dim,depth\nA,2,2\nB,3,1\n"
-    _ = report_of("add", rows)
-    whole = read_file_bytes("unsearched") else panic("it was just saved")
+    expect run_command("-c rings.dat add - --budget 0", input: rows).exit_code == 0
+    whole = read_file_bytes("rings.dat") else panic("it was just saved")
     var changed = whole
     changed[whole.find_last('3') else panic("B has dim 3")] = '7'
     for damaged in [changed, copy whole[..whole.size - 1], []] {
-      write_file("unsearched", damaged)
-      expect run_command("-c unsearched {command}", input: rows)
-        == refusal(2, "unsearched is damaged, or isn't a collection")
-      expect read_file_bytes("unsearched") == damaged
+      write_file("rings.dat", damaged)
+      expect run_command("-c rings.dat {command}", input: rows)
+        == refusal(2, "rings.dat is damaged, or isn't a collection")
+      expect read_file_bytes("rings.dat") == damaged
     }
   })
 }
@@ -796,7 +804,7 @@ const unprotected_file = """
   """
 
 test "a collection from before checksums opens, and is protected once it's saved" with scenarios {
-  with_collection(() => {
+  with_no_collection(() => {
     unprotected = codec.from_hex(unprotected_file.replace("\n", "")) else panic("it's hex")
     write_file("old", unprotected)
     for command in ["list", "search --budget 0"] {
@@ -836,7 +844,7 @@ const unmarked_file = """
 
 test "a collection from before theorems opens, and all that it prints can be pasted"
     with scenarios {
-  with_collection(() => {
+  with_no_collection(() => {
     write_file(
       "conjectures.dat",
       codec.from_hex(unmarked_file.replace("\n", "")) else panic("it's hex"),
@@ -865,16 +873,16 @@ const file_with_headings = """
 
 test "an example that's already saved as name can be corrected and removed" with scenarios {
   exported = "name,0,1\nK3,1,3\nname,0,1\n"
-  with_collection(() => {
+  with_no_collection(() => {
     write_file(
-      "unsearched",
+      "conjectures.dat",
       codec.from_hex(file_with_headings.replace("\n", "")) else panic("it's hex"),
     )
-    expect run_command("-c unsearched export").stdout == exported
+    expect run_command("export").stdout == exported
     expect report_of("add", exported + "C4,1,4\n").starts_with("3 examples saved, 1 new.\n")
     expect report_of("correct", "name,0\nname,?\n").contains("Standing again\n(1) ")
-    expect run_command("-c unsearched remove name").stdout == "Removed name.\n2 examples saved.\n"
-    expect_refused("add", exported, naming: "the headings seem to be repeated")
+    expect run_command("remove name").stdout == "Removed name.\n2 examples saved.\n"
+    expect_refusal("add -", repeated_headings, input: exported)
   })
 }
 
@@ -909,7 +917,7 @@ test "a hunch becomes a theorem, catches a miscomputed row, and is reopened" wit
     K3,3,1,,yes,yes
     2K2,4,2,2,yes,no
     """
-  scenarios.run(main, autostart: false, () => {
+  with_no_collection(() => {
     expect run_command("add - --budget 0", input: rows).stdout
       == "5 examples saved, 5 new.\nNew properties: match, n, reg\nNew labels: chordal, connected\n"
         + "{ending}0 standing, 0 refuted.\n"
@@ -940,7 +948,7 @@ test "a trial row is removed, and its name is used again" with scenarios {
   rows = "name,dim,depth,cm\nplane,3,3,yes\ntest 1,4,4,yes\nskew lines,2,1,no\ncubic,2,2,yes\n"
   bound = "(1)   depth <= dim\n        stated; "
   ending = "\nTried 0 formulas, and then the budget ran out.\n"
-  scenarios.run(main, autostart: false, () => {
+  with_no_collection(() => {
     expect run_command("remove plane") == refusal(2, "\"conjectures.dat\": no such file or folder")
     expect read_file_bytes("conjectures.dat") is none
     expect run_command("add - --budget 0", input: rows).stdout
@@ -961,11 +969,11 @@ test "a trial row is removed, and its name is used again" with scenarios {
 
 test "any name that a row can give can be removed" with scenarios {
   (typed, printed) = each(("يك\u{200c}", "یک\u{200e}"), ("-K3", "-K3"), ("K(2,3)", "K(2,3)"))
-  with_collection(() => {
+  with_no_collection(() => {
     _ = report_of("add", "name;dim\n{typed};1\nother;2\n")
-    expect run_command("-c unsearched remove '{typed}'")
+    expect run_command("remove '{typed}'")
       == CommandResult { stdout: "Removed {printed}.\n1 example saved.\n" }
-    expect run_command("-c unsearched export").stdout == "name,dim\nother,2\n"
+    expect run_command("export").stdout == "name,dim\nother,2\n"
   })
 }
 
@@ -975,7 +983,7 @@ const file_with_twins = """
   """
 
 test "remove takes out the twin whose name was typed" with scenarios {
-  scenarios.run(main, autostart: false, () => {
+  with_no_collection(() => {
     write_file("conjectures.dat", codec.from_hex(file_with_twins) else panic("it's hex"))
     expect run_command("export").stdout == "name,dim\nR,1\nR\u{200c},2\n"
     expect run_command("remove 'R\u{200c}'")
@@ -985,7 +993,7 @@ test "remove takes out the twin whose name was typed" with scenarios {
 }
 
 test "a twin isn't removed in place of a counterexample" with scenarios {
-  scenarios.run(main, autostart: false, () => {
+  with_no_collection(() => {
     write_file("conjectures.dat", codec.from_hex(file_with_twins) else panic("it's hex"))
     expect run_command(stating("dim <= 1")).stdout.contains("refuted by R\u{200c},")
     refused = run_command("remove 'R\u{200c}'")
@@ -1011,7 +1019,7 @@ test "remove takes a saved name exactly, and reads any other as rows do" (
 ) with scenarios {
   saved = Spelling.all.filter(one => spellings.has(one))
   meant: Spelling = if saved.has(asked) { asked } else { :standard }
-  scenarios.run(main, autostart: false, () => {
+  with_no_collection(() => {
     _ = store.update("conjectures.dat", may_start: true, (edit collection) => {
       collection.add(Map.of(saved, one => ("{one.typed}", rows_of("A: n={Int(one)}")["A"])))
       ""
@@ -1061,7 +1069,8 @@ test "conjectures and their marks outlast the last example" with scenarios {
       == "(1)   dim <= depth\n        stated; fits 0 examples; never equal\n"
     expect run_command("theorems").stdout
       == "(2)   depth <= dim\n        proved (Bruns); fits 0 examples; never equal\n"
-    expect report_of("add", run_command("export").stdout).starts_with("0 examples saved, 0 new.\n")
+    copied = run_command("-c copied add - --budget 0", input: run_command("export").stdout)
+    expect copied.exit_code == 0 and copied.stdout.starts_with("0 examples saved, 0 new.\n")
     expect_refusal("add -", miscomputed(["plane breaks (2)"]), input: "name,depth,dim\nplane,3,2\n")
   })
 }
@@ -1072,11 +1081,7 @@ test "a column whose last value is removed is like one that's erased" with scena
     expect run_command("remove trial").exit_code == 0
     expect run_command("export").stdout == first
     expect_refusal(stating("reg <= 9"), "no saved example has a value for reg")
-    expect_refusal(
-      "correct -",
-      "no saved example has a value for reg. To start that column, use `add`",
-      input: "name,reg\nplane,1\n",
-    )
+    expect_refusal("correct -", no_such_column("reg"), input: "name,reg\nplane,1\n")
     expect run_command("add -", input: "name,reg\nplane,yes\n").stdout.contains("New labels: reg\n")
   })
 }

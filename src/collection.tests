@@ -33,7 +33,7 @@ test "a conjecture returns when its counterexample is corrected or erased" {
   expect collection.conjectures[0].is_standing()
 }
 
-test "it stays refuted if another example breaks it" {
+test "a conjecture stays refuted after a correction if another example breaks it" {
   var collection = refuted_by_b()
   collection.add(rows_of("C: depth=0 dim=1"))
   collection.correct(rows_of("B: depth=3"))

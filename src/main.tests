@@ -31,6 +31,9 @@ fn refusal(exit_code: u8, message: Str) -> CommandResult {
   CommandResult { exit_code, stderr: "conjectures: {message}\n" }
 }
 
+// What a report says before its totals, if the budget was 0.
+const no_search = "\nTried 0 formulas, and then the budget ran out.\n"
+
 // Gives rows to `add` or `correct`, with no budget for a search, and returns the report.
 fn report_of(command: Str, rows: Str) -> Text {
   ran = run_command("{command} - --budget 0", input: rows)
@@ -118,10 +121,10 @@ test "a label that arrives later rescues an old conjecture" with scenarios {
   })
 }
 
-test "what doesn't exist can't be shown or searched" with scenarios {
+test "an unknown number can't be shown, nor a missing collection searched" with scenarios {
   with_collection(() => {
     expect run_command("show 3") == refusal(1, "there's no conjecture 3")
-    expect run_command("-c typo search") == refusal(2, "\"typo\": no such file or folder")
+    expect run_command("-c typo search") == no_such_file("typo")
   })
 }
 
@@ -161,7 +164,7 @@ test "an export can be added again, even if no example has a value yet" with sce
   })
 }
 
-test "collections are kept apart" with scenarios {
+test "--collection keeps another collection apart from the usual one" with scenarios {
   with_collection(() => {
     expect run_command("-c other add second.csv").exit_code == 0
     expect run_command("export -c other").stdout == second
@@ -290,10 +293,9 @@ test "a gap that's filled is reported by correct, and not by add" with scenarios
 }
 
 test "a cell that's cleared is reported as kept, until a ? erases it" with scenarios {
-  ending = "\nTried 0 formulas, and then the budget ran out.\n"
   with_no_collection(() => {
     expect report_of("add", "name,pd,dim\nA,9,2\nB,2,3\nC,,2\n")
-      == "3 examples saved, 3 new.\nNew properties: dim, pd\n{ending}0 standing, 0 refuted.\n"
+      == "3 examples saved, 3 new.\nNew properties: dim, pd\n{no_search}0 standing, 0 refuted.\n"
     expect run_command("state 'pd <= dim'").stdout
       == "(1)   pd <= dim\n        stated; refuted by A, where pd is 9 and the bound is 2\n"
     expect run_command("list --stated")
@@ -419,12 +421,12 @@ test "after a correction, each blank cell has no saved value or is listed" (
   })
 }
 
-test "one collection comes through a series of slips unspoiled" with scenarios {
-  ending = "\nTried 0 formulas, and then the budget ran out.\n0 standing, 0 refuted.\n"
+test "missing headings, misspelled headings and stray half-spaces spoil no collection"
+    with scenarios {
   with_no_collection(() => {
     expect_refusal("add -", missing_headings, input: "skew lines,2,1,no\nplane,3,3,yes\n")
     expect report_of("add", "name,0,dim,depth\nA,1,2,2\nحلقه,1,3,\nC,1,1,4\n")
-      == "3 examples saved, 3 new.\nNew properties: 0, depth, dim\n{ending}"
+      == "3 examples saved, 3 new.\nNew properties: 0, depth, dim\n{no_search}0 standing, 0 refuted.\n"
     expect_refusal("correct -", no_such_column("dpeth"), input: "name,dpeth\nC,?\n")
     expect_refusal("correct -", no_such_column("Depth"), input: "name,dim,Depth\nA,5,\nC,,1\n")
     expect_refusal(
@@ -435,9 +437,9 @@ test "one collection comes through a series of slips unspoiled" with scenarios {
     expect report_of("correct", "ring,depth\u{200c},reg\n\u{200b} حلقه\u{200c} ,1,\nC,1,\nA,2,\n")
       == "3 examples saved, 0 new.\n\nCorrected\n"
         + "In حلقه\u{200e}: depth was missing, and is now 1\n"
-        + "In C: depth was 4, and is now 1\n{ending}"
+        + "In C: depth was 4, and is now 1\n{no_search}0 standing, 0 refuted.\n"
     expect report_of("add", "ring,dim\nنیم\u{200c}گروه,1\nنیمگروه,2\n")
-      == "5 examples saved, 2 new.\n{ending}"
+      == "5 examples saved, 2 new.\n{no_search}0 standing, 0 refuted.\n"
     expect run_command("export").stdout
       == "name,0,depth,dim\nA,1,2,2\nحلقه,1,1,3\nC,1,1,1\nنیم\u{200c}گروه,,,1\nنیمگروه,,,2\n"
   })
@@ -490,7 +492,7 @@ test "a theorem has to be standing, and to have a source that can be read" with 
       )
     }
 
-    expect run_command("-c typo proved 1 Bruns") == refusal(2, "\"typo\": no such file or folder")
+    expect run_command("-c typo proved 1 Bruns") == no_such_file("typo")
     expect read_file("typo") is none
   })
 }
@@ -633,7 +635,7 @@ test "a statement with a mistake is refused" with scenarios {
     }
 
     expect_refusal(stating("depth <= 3 if dim"), "dim is a number, so it can't be a condition")
-    expect run_command("-c typo state 'dim <= 3'") == refusal(2, "\"typo\": no such file or folder")
+    expect run_command("-c typo state 'dim <= 3'") == no_such_file("typo")
   })
 }
 
@@ -671,7 +673,7 @@ test "a file that isn't a collection is left alone" with scenarios {
     expect run_command("-c first.csv add second.csv")
       == refusal(2, "first.csv is damaged, or isn't a collection")
     expect read_file("first.csv") == first
-    expect run_command("-c typo export") == refusal(2, "\"typo\": no such file or folder")
+    expect run_command("-c typo export") == no_such_file("typo")
   })
 }
 
@@ -793,6 +795,14 @@ test "every command refuses a damaged collection, and leaves it alone" with scen
   })
 }
 
+// Runs a test's commands on a machine whose collection has these bytes, which are in hex.
+fn with_older_collection(hex: Str, scene: fn()) {
+  with_no_collection(() => {
+    write_file("conjectures.dat", codec.from_hex(hex.replace("\n", "")) else panic("it's hex"))
+    scene()
+  })
+}
+
 // The last version without a checksum wrote this. One of its names ends in a half-space.
 const unprotected_file = """
   82cec4e2e26645706c616e65817c7866456465707468c1766b41324364696dc1766b413242636dc16ae1014bd8ad
@@ -804,21 +814,19 @@ const unprotected_file = """
   """
 
 test "a collection from before checksums opens, and is protected once it's saved" with scenarios {
-  with_no_collection(() => {
-    unprotected = codec.from_hex(unprotected_file.replace("\n", "")) else panic("it's hex")
-    write_file("old", unprotected)
+  with_older_collection(unprotected_file, () => {
     for command in ["list", "search --budget 0"] {
-      expect run_command("-c old {command}").exit_code == 0
-      expect run_command("-c old export").stdout
+      expect run_command("{command}").exit_code == 0
+      expect run_command("export").stdout
         == "name,depth,dim,cm\nplane,2,2,yes\nحلقه\u{200c},3,3,yes\ntwo planes,1,2,no\n"
-      expect run_command("-c old show 1").stdout.contains("refuted by two planes")
-      expect run_command("-c old show 3").stdout.contains("dim <= depth if cm")
+      expect run_command("show 1").stdout.contains("refuted by two planes")
+      expect run_command("show 3").stdout.contains("dim <= depth if cm")
     }
 
-    var saved = read_file_bytes("old") else panic("it was just saved")
+    var saved = read_file_bytes("conjectures.dat") else panic("it was just saved")
     saved[saved.find_last('3') else panic("an example has dim 3")] = '7'
-    write_file("old", saved)
-    expect run_command("-c old export") == refusal(2, "old is damaged, or isn't a collection")
+    write_file("conjectures.dat", saved)
+    expect run_command("export") == refusal(2, "conjectures.dat is damaged, or isn't a collection")
   })
 }
 
@@ -844,11 +852,7 @@ const unmarked_file = """
 
 test "a collection from before theorems opens, and all that it prints can be pasted"
     with scenarios {
-  with_no_collection(() => {
-    write_file(
-      "conjectures.dat",
-      codec.from_hex(unmarked_file.replace("\n", "")) else panic("it's hex"),
-    )
+  with_older_collection(unmarked_file, () => {
     expect run_command("export").stdout
       == "name,a,b,not,and\nA,3,5,30,yes\nB,7,4,56,yes\nC,11,13,200,no\nD,-5,9,-90,yes\n"
     expect run_command("show 3").stdout.starts_with(`(3)   "not" >= b^2 if not "and"`)
@@ -873,11 +877,7 @@ const file_with_headings = """
 
 test "an example that's already saved as name can be corrected and removed" with scenarios {
   exported = "name,0,1\nK3,1,3\nname,0,1\n"
-  with_no_collection(() => {
-    write_file(
-      "conjectures.dat",
-      codec.from_hex(file_with_headings.replace("\n", "")) else panic("it's hex"),
-    )
+  with_older_collection(file_with_headings, () => {
     expect run_command("export").stdout == exported
     expect report_of("add", exported + "C4,1,4\n").starts_with("3 examples saved, 1 new.\n")
     expect report_of("correct", "name,0\nname,?\n").contains("Standing again\n(1) ")
@@ -908,7 +908,6 @@ test "a hunch becomes a theorem, catches a miscomputed row, and is reopened" wit
   bound = "(1)   reg <= match\n        "
   rescue = "(3)   reg <= floor((n + 1) / 3) if connected\n"
     + "        rescues (2); fits 4 examples; equal in 4: P4, C5, P5, K3\n"
-  ending = "\nTried 0 formulas, and then the budget ran out.\n"
   rows = """
     name,n,reg,match,chordal,connected
     P4,4,1,2,yes,yes
@@ -920,7 +919,7 @@ test "a hunch becomes a theorem, catches a miscomputed row, and is reopened" wit
   with_no_collection(() => {
     expect run_command("add - --budget 0", input: rows).stdout
       == "5 examples saved, 5 new.\nNew properties: match, n, reg\nNew labels: chordal, connected\n"
-        + "{ending}0 standing, 0 refuted.\n"
+        + "{no_search}0 standing, 0 refuted.\n"
     expect run_command(stating("reg<=match"))
       == CommandResult { stdout: "{bound}stated; fits 4 examples; equal in 3: C5, P5, 2K2\n" }
     expect run_command(stating("reg <= floor((n+۱)/3)")) == CommandResult {
@@ -937,7 +936,7 @@ test "a hunch becomes a theorem, catches a miscomputed row, and is reopened" wit
     )
     expect run_command("add - --budget 0", input: "name,match\nK3,1\n").stdout
       == "5 examples saved, 0 new.\n\nNew equality cases\n{bound}now also equal in K3\n"
-        + "{ending}1 standing, 1 refuted, 1 proved.\n"
+        + "{no_search}1 standing, 1 refuted, 1 proved.\n"
     expect run_command("list").stdout == rescue
     expect run_command("reopen 1").stdout
       == "{bound}stated; fits 5 examples; equal in 4: C5, P5, K3, 2K2\n"
@@ -947,13 +946,12 @@ test "a hunch becomes a theorem, catches a miscomputed row, and is reopened" wit
 test "a trial row is removed, and its name is used again" with scenarios {
   rows = "name,dim,depth,cm\nplane,3,3,yes\ntest 1,4,4,yes\nskew lines,2,1,no\ncubic,2,2,yes\n"
   bound = "(1)   depth <= dim\n        stated; "
-  ending = "\nTried 0 formulas, and then the budget ran out.\n"
   with_no_collection(() => {
-    expect run_command("remove plane") == refusal(2, "\"conjectures.dat\": no such file or folder")
+    expect run_command("remove plane") == no_such_file("conjectures.dat")
     expect read_file_bytes("conjectures.dat") is none
     expect run_command("add - --budget 0", input: rows).stdout
       == "4 examples saved, 4 new.\nNew properties: depth, dim\nNew labels: cm\n"
-        + "{ending}0 standing, 0 refuted.\n"
+        + "{no_search}0 standing, 0 refuted.\n"
     expect run_command(stating("depth <= dim")).stdout
       == "{bound}fits 4 examples; equal in 3: plane, test 1, cubic\n"
     expect_refusal("remove 'tset 1'", "no saved example is named tset 1")
@@ -961,7 +959,7 @@ test "a trial row is removed, and its name is used again" with scenarios {
       == CommandResult { stdout: "Removed test 1.\n3 examples saved.\n" }
     expect run_command("show 1").stdout == "{bound}fits 3 examples; equal in 2: plane, cubic\n"
     expect run_command("add - --budget 0", input: "name,dim,depth\ntest 1,5,2\n").stdout
-      == "4 examples saved, 1 new.\n{ending}1 standing, 0 refuted.\n"
+      == "4 examples saved, 1 new.\n{no_search}1 standing, 0 refuted.\n"
     expect run_command("export").stdout
       == "name,depth,dim,cm\nplane,3,3,yes\nskew lines,1,2,no\ncubic,2,2,yes\ntest 1,2,5,\n"
   })
@@ -983,8 +981,7 @@ const file_with_twins = """
   """
 
 test "remove takes out the twin whose name was typed" with scenarios {
-  with_no_collection(() => {
-    write_file("conjectures.dat", codec.from_hex(file_with_twins) else panic("it's hex"))
+  with_older_collection(file_with_twins, () => {
     expect run_command("export").stdout == "name,dim\nR,1\nR\u{200c},2\n"
     expect run_command("remove 'R\u{200c}'")
       == CommandResult { stdout: "Removed R\u{200c}.\n1 example saved.\n" }
@@ -993,8 +990,7 @@ test "remove takes out the twin whose name was typed" with scenarios {
 }
 
 test "a twin isn't removed in place of a counterexample" with scenarios {
-  with_no_collection(() => {
-    write_file("conjectures.dat", codec.from_hex(file_with_twins) else panic("it's hex"))
+  with_older_collection(file_with_twins, () => {
     expect run_command(stating("dim <= 1")).stdout.contains("refuted by R\u{200c},")
     refused = run_command("remove 'R\u{200c}'")
     expect refused.exit_code == 1 and refused.stderr.contains("is the counterexample to (1)")
@@ -1103,11 +1099,11 @@ test "two commands at once act as if one ran after the other" (one: Concurrent, 
   with_collection(() => check_concurrent(one.arguments, other.arguments))
 }
 
-test "whatever fails, the collection is the old one or the new one" with scenarios {
+test "an addition is saved whole or not at all" with scenarios {
   with_collection(() => check_all_or_nothing("add second.csv"))
 }
 
-test "a correction, a search and a first run are saved whole or not at all too" with scenarios {
+test "a correction, a search or a first run is saved whole or not at all" with scenarios {
   command = each("correct lower.csv", "search", "-c fresh add first.csv")
   with_collection(() => {
     write_file("lower.csv", "name,depth\nplane,1\nspace,?\n")
@@ -1115,7 +1111,8 @@ test "a correction, a search and a first run are saved whole or not at all too" 
   })
 }
 
-test "so are a statement with its rescue, and a theorem's mark" with scenarios {
+test "a statement with its rescue, or a theorem's mark, is saved whole or not at all"
+    with scenarios {
   command = each("state 'depth >= 2'", "proved 3 Herzog", "reopen 2")
   with_collection(() => {
     expect run_command("add second.csv --budget 0").exit_code == 0

@@ -1,4 +1,5 @@
-// These tests run the real main on a simulated machine.
+// The tests here and in end_to_end/ run the real main on a simulated machine. This file has the
+// helpers that they share, and the tests that span many commands.
 import codec
 import file_details
 import io
@@ -10,16 +11,16 @@ import server/scenarios {
 }
 import ./helpers { rows_of }
 
-const first = "name,depth,dim,cm\nplane,2,2,yes\nspace,3,3,yes\n"
-const second = "name,depth,dim,cm\ntwo planes,1,2,no\n"
+pub const first = "name,depth,dim,cm\nplane,2,2,yes\nspace,3,3,yes\n"
+pub const second = "name,depth,dim,cm\ntwo planes,1,2,no\n"
 const mended = "name,depth\ntwo planes,2\n"
 
 // Runs a test's commands on a machine that has no files.
-fn with_no_collection(scene: fn()) { scenarios.run(main, autostart: false, scene: scene) }
+pub fn with_no_collection(scene: fn()) { scenarios.run(main, autostart: false, scene: scene) }
 
 // Runs a test's commands on a machine where first.csv has been added. Its budget allows just the
 // formulas depth and dim, so (1) is dim <= depth and (2) is depth <= dim.
-fn with_collection(scene: fn()) {
+pub fn with_collection(scene: fn()) {
   files = [("first.csv", first), ("second.csv", second), ("mended.csv", mended)]
   scenarios.run(main, autostart: false, files: files.map(x => (x.0, x.1.bytes)), () => {
     expect run_command("add first.csv --budget 2").exit_code == 0
@@ -27,18 +28,51 @@ fn with_collection(scene: fn()) {
   })
 }
 
-fn refusal(exit_code: u8, message: Str) -> CommandResult {
+pub fn refusal(exit_code: u8, message: Str) -> CommandResult {
   CommandResult { exit_code, stderr: "conjectures: {message}\n" }
 }
 
+pub fn no_such_file(path: Str) -> CommandResult { refusal(2, "\"{path}\": no such file or folder") }
+
+pub const missing_headings =
+  "line 1: the headings seem to be missing. Start with a row like name,dim,depth"
+
+pub const repeated_headings =
+  "the headings seem to be repeated. A new example can't be called `name`"
+
+pub fn no_such_column(column: Str) -> Text {
+  "no saved example has a value for {column}. To start that column, use `add`"
+}
+
+pub fn miscomputed(lines: [Str]) -> Text {
+  "these rows would break a theorem\n"
+    + lines.map(line => "  {line}\n").join("")
+    + "Check their values. If a theorem is wrong, use `reopen`"
+}
+
+// Expects a command to be refused with these words, and to leave the collection as it was.
+pub fn expect_refusal(command: Str, message: Str, input: Str = "") {
+  saved = read_file_bytes("conjectures.dat")
+  expect run_command(command, input: input) == refusal(1, message)
+  expect read_file_bytes("conjectures.dat") == saved
+}
+
 // What a report says before its totals, if the budget was 0.
-const no_search = "\nTried 0 formulas, and then the budget ran out.\n"
+pub const no_search = "\nTried 0 formulas, and then the budget ran out.\n"
 
 // Gives rows to `add` or `correct`, with no budget for a search, and returns the report.
-fn report_of(command: Str, rows: Str) -> Text {
+pub fn report_of(command: Str, rows: Str) -> Text {
   ran = run_command("{command} - --budget 0", input: rows)
   expect ran.exit_code == 0
   ran.stdout
+}
+
+pub fn stating(text: Str) -> Text { shlex.join(["state", text]) }
+
+pub fn listed_ids(command: Str) -> Text {
+  lines =
+    run_command(command).stdout.lines().filter(line => line.starts_with("(")).map(line => "{line}")
+  lines.map(line => line.cut(' ').0).join(" ")
 }
 
 test "examples are remembered from run to run" with scenarios {
@@ -128,24 +162,6 @@ test "an unknown number can't be shown, nor a missing collection searched" with 
   })
 }
 
-test "Persian names are matched across keyboards, and printed left to right" with scenarios {
-  with_no_collection(() => {
-    expect run_command("add - --budget 2", input: "نام,عمق,بعد\nيك,۱,\n").exit_code == 0
-    expect run_command("add - --budget 2", input: "نام,بعد\nیک,۱\n").exit_code == 0
-    expect run_command("show 2").stdout
-      == "(2)   عمق\u{200e} <= بعد\u{200e}\n        fits 1 example; equal in 1: یک\u{200e}\n"
-  })
-}
-
-test "a stray half-space makes no twin of an example or a column" with scenarios {
-  rows = each("name,dim\nحلقه\u{200c},4\n", "name,dim\u{200c}\nحلقه,4\n")
-  with_collection(() => {
-    expect run_command("add -", input: "name,dim\nحلقه,3\n").exit_code == 0
-    expect run_command("add -", input: rows)
-      == refusal(1, "حلقه is saved with dim = 3, not 4. To change it, use `correct`")
-  })
-}
-
 test "leaving out a property uncovers the bounds that its identity hid" with scenarios {
   with_no_collection(() => {
     rows = "name,depth,pd,n\nA,8,8,16\nB,5,20,25\nC,23,24,47\n"
@@ -156,268 +172,11 @@ test "leaving out a property uncovers the bounds that its identity hid" with sce
   })
 }
 
-test "an export can be added again, even if no example has a value yet" with scenarios {
-  with_no_collection(() => {
-    expect run_command("add -", input: "name,dim\nA,?\nB,\n").exit_code == 0
-    exported = run_command("export").stdout
-    expect run_command("-c copied add -", input: exported).stdout.starts_with("2 examples saved")
-  })
-}
-
 test "--collection keeps another collection apart from the usual one" with scenarios {
   with_collection(() => {
     expect run_command("-c other add second.csv").exit_code == 0
     expect run_command("export -c other").stdout == second
     expect run_command("export").stdout == first
-  })
-}
-
-test "rows with a mistake are refused whole" with scenarios {
-  with_collection(() => {
-    expect run_command("add -", input: "name,dim\nline,1\nplane,5\n")
-      == refusal(1, "plane is saved with dim = 2, not 5. To change it, use `correct`")
-    expect run_command("add -", input: "name,dim\nline,1\npoint,x\n")
-      == refusal(1, "line 3: dim has to be a whole number, yes, no, ? or blank")
-    expect run_command("add -", input: "name,cm\nline,1\n")
-      == refusal(1, "cm is a number for line, but yes or no for space")
-    expect run_command("correct mended.csv")
-      == refusal(1, "no saved example is named two planes. To add it, use `add`")
-    write_file("old.csv", [0xe4, 0xc7, 0xe3])
-    expect run_command("add old.csv")
-      == refusal(1, "the rows aren't UTF-8. Save them as \"CSV UTF-8\"")
-    expect run_command("export").stdout == first
-  })
-}
-
-const missing_headings =
-  "line 1: the headings seem to be missing. Start with a row like name,dim,depth"
-
-test "a file without headings is refused" with scenarios {
-  command = each("add", "correct")
-  with_collection(() => {
-    expect run_command("{command} -", input: "skew lines,2,1,no\nplane,3,3,yes\n")
-      == refusal(1, missing_headings)
-    expect run_command("export").stdout == first
-  })
-}
-
-const repeated_headings = "the headings seem to be repeated. A new example can't be called `name`"
-
-test "repeated headings don't become an example" with scenarios {
-  with_no_collection(() => {
-    joined = "name,0,1,2\nK3,1,3,2\nname,0,1,2\nC4,1,4,4\n"
-    expect_refusal("add -", repeated_headings, input: joined)
-    _ = report_of("add", "name,0,1,2\nK3,1,3,2\n")
-    expect run_command(stating(`"0" >= 1`)).exit_code == 0
-    expect_refusal("add -", repeated_headings, input: joined)
-  })
-}
-
-table Corner | typed: Str {
-  name       | "name"
-  padded     | "\u{feff}name "
-  quoted     | "\"name\""
-  blank      | ""
-  word       | "ring"
-}
-
-table Heading | typed: Str | value: Str {
-  zero        | "0"        | "5"
-  persian_one | "۱"        | "6"
-  yes         | "yes"      | "no"
-  unknown     | "?"        | "7"
-  word        | "dim"      | "8"
-  blank       | ""         | ""
-}
-
-data Table { corner: Corner, first_heading: Heading, other_headings: List<Heading> }
-type LaterTables = List<Table> where it.size <= 2
-
-fn Table.with_example(self, name: Str) -> Text {
-  var drawn = [@first_heading] + @other_headings
-  if @corner is :word { drawn.push(:word) }  // Or nothing could tell this row from an example.
-  headings = Heading.all.filter(one => drawn.has(one))
-  "{@corner.typed},{headings.map(one => one.typed).join(",")}\n"
-    + "{name},{headings.map(one => one.value).join(",")}\n"
-}
-
-test "tables that are joined are refused, or give just their own examples" (
-  top: Table,
-  later: LaterTables,
-) with scenarios {
-  // A table is most often joined to another with the same headings.
-  tables = [top, Table { ..top, corner: each(Corner.all) }] + later
-  names = List.filled_by(tables.size, at => "E{at}")
-  joined = List.filled_by(tables.size, at => tables[at].with_example(names[at])).join("")
-  with_no_collection(() => {
-    ran = run_command("add - --budget 0", input: joined)
-    if ran.exit_code == 0 {
-      exported = run_command("export").stdout
-      expect exported.lines()[1..].map(line => "{line.cut(',').0}") == names
-    } else {
-      expect ran.exit_code == 1 and read_file_bytes("conjectures.dat") is none
-    }
-  })
-}
-
-test "a correction under a misspelled heading is refused" with scenarios {
-  (column, cell) = each(("dpeth", "?"), ("Depth", "1"))
-  with_collection(() => {
-    expect run_command("correct -", input: "name,dim,{column}\nplane,5,\nspace,,{cell}\n")
-      == refusal(1, no_such_column(column))
-    expect run_command("correct -", input: "name,dim,{column}\nplane,2,\n").exit_code == 0
-    expect run_command("export").stdout == first
-  })
-}
-
-test "a gap that's filled is reported by correct, and not by add" with scenarios {
-  with_no_collection(() => {
-    _ = report_of("add", "name,dim,depth\nA,2,2\nB,3,\nC,,4\n")
-    expect report_of("add", "name,dim\nC,4\n").starts_with("3 examples saved, 0 new.\n\nTried")
-    expect report_of("correct", "name,dim,depth\nB,2,1\nC,,1\n") == """
-      3 examples saved, 0 new.
-
-      Corrected
-      In B: dim was 3, and is now 2
-      In B: depth was missing, and is now 1
-      In C: depth was 4, and is now 1
-
-      Left blank, and kept (? erases a value)
-      In C: dim is still 4
-
-      Tried 0 formulas, and then the budget ran out.
-      0 standing, 0 refuted.
-
-      """
-  })
-}
-
-test "a cell that's cleared is reported as kept, until a ? erases it" with scenarios {
-  with_no_collection(() => {
-    expect report_of("add", "name,pd,dim\nA,9,2\nB,2,3\nC,,2\n")
-      == "3 examples saved, 3 new.\nNew properties: dim, pd\n{no_search}0 standing, 0 refuted.\n"
-    expect run_command("state 'pd <= dim'").stdout
-      == "(1)   pd <= dim\n        stated; refuted by A, where pd is 9 and the bound is 2\n"
-    expect run_command("list --stated")
-      == CommandResult { stdout: "No stated conjecture is standing.\n" }
-    expect report_of("correct", "name,pd,dim\nC,,3\nB,,\nA,,2\n") == """
-      3 examples saved, 0 new.
-
-      Corrected
-      In C: dim was 2, and is now 3
-
-      Left blank, and kept (? erases a value)
-      In A: pd is still 9
-      In B: dim is still 3
-      In B: pd is still 2
-
-      Tried 0 formulas, and then the budget ran out.
-      0 standing, 1 refuted.
-
-      """
-    expect report_of("correct", "name,dim,pd\nA,,?\n") == """
-      3 examples saved, 0 new.
-
-      Corrected
-      In A: pd was 9, and is now missing
-
-      Left blank, and kept (? erases a value)
-      In A: dim is still 2
-
-      Standing again
-      (1)   pd <= dim
-              stated; fits 1 example; never equal
-
-      Tried 0 formulas, and then the budget ran out.
-      1 standing, 0 refuted.
-
-      """
-    expect run_command("refuted --stated")
-      == CommandResult { stdout: "No stated conjecture is refuted.\n" }
-  })
-}
-
-table Cell | typed: Str | saved: Str {
-  blank    | ""         | "missing"
-  unknown  | "?"        | "missing"
-  one      | "1"        | "1"
-  two      | "2"        | "2"
-}
-
-data Edit { added: Cell, corrected: Cell }
-type Edits = List<[Edit; 3]> where it.size <= 4
-
-test "a correction lists just the cells that it changed, example by example" (edits: Edits)
-    with scenarios {
-  var added = "name,a,b,c\nfull,0,0,0\n", corrected = "name,a,b,c\n", expected = List<Text>()
-  for at, row in edits {
-    added += "E{at}," + row.map(cell => cell.added.typed).join(",") + "\n"
-    corrected += "E{at}," + row.map(cell => cell.corrected.typed).join(",") + "\n"
-    for position, column in ["a", "b", "c"] {
-      (was, now) = (row[position].added, row[position].corrected)
-      if now is not :blank and now.saved != was.saved {
-        expected.push("In E{at}: {column} was {was.saved}, and is now {now.saved}")
-      }
-    }
-  }
-
-  with_no_collection(() => {
-    _ = report_of("add", added)
-    printed = report_of("correct", corrected)
-    listed = section(printed, "Corrected") else []
-    expect listed.sorted() == expected
-    expect listed.map(line => line.cut(':').0).is_sorted()
-  })
-}
-
-test "a kept value is printed as a corrected one is" with scenarios {
-  with_no_collection(() => {
-    _ = report_of("add", "name,بعد,cm,a-b\nيك,−۱۲۳۴۵,بله,۱\n")
-    expect section(report_of("correct", "name,بعد,cm,a-b\nيك, ,\u{200c},\"\"\n"), kept_heading) == [
-      "In یک\u{200e}: a-b is still 1",
-      "In یک\u{200e}: cm is still yes",
-      "In یک\u{200e}: بعد\u{200e} is still -12345",
-    ]
-  })
-}
-
-const kept_heading = "Left blank, and kept (? erases a value)"
-
-// Returns the lines under a heading of a report, or none if it has no such section.
-fn section(report: Str, heading: Str) -> List<Text>? {
-  rest = try report.cut_text("\n{heading}\n").1
-  rest.cut_text("\n\n").0.lines().map(line => "{line}")
-}
-
-test "after a correction, each blank cell has no saved value or is listed" (
-  edits: Edits,
-  named_columns: [Bool; 3],
-) with scenarios {
-  // The file has its columns and its rows in another order than the report's, and may lack some.
-  columns = ["c", "name", "b"]
-  given = [0, 1, 2].filter(at => named_columns[at])
-  var added = "ring,c,name,b\nfull,0,0,0\n", corrected = "", expected = List<Text>()
-  for at, row in edits {
-    added += "E{9 - at}," + row.map(cell => cell.added.typed).join(",") + "\n"
-    cells = given.map(position => ",{row[position].corrected.typed}").join("")
-    corrected = "E{9 - at},{cells}\n" + corrected
-    for position in [2, 0, 1] {
-      cell = row[position]
-      if given.has(position) and cell.corrected is :blank and cell.added is :one | :two {
-        expected.push("In E{9 - at}: {columns[position]} is still {cell.added.saved}")
-      }
-    }
-  }
-
-  // The first heading is no column's, even if one has that name, and nor is a blank one.
-  corner = if given.has(1) { "ring" } else { "name" }
-  headings = given.map(position => ",{columns[position]}").join("")
-  corrected = "{corner},{headings}\n{corrected}"
-  with_no_collection(() => {
-    _ = report_of("add", added)
-    expect section(report_of("add", added.replace(",1", ",")), kept_heading) is none
-    listed = section(report_of("correct", corrected), kept_heading)
-    expect listed == if expected.is_empty() { none } else { expected }
   })
 }
 
@@ -443,23 +202,6 @@ test "missing headings, misspelled headings and stray half-spaces spoil no colle
     expect run_command("export").stdout
       == "name,0,depth,dim\nA,1,2,2\nحلقه,1,1,3\nC,1,1,1\nنیم\u{200c}گروه,,,1\nنیمگروه,,,2\n"
   })
-}
-
-// Expects a command to be refused with these words, and to leave the collection as it was.
-fn expect_refusal(command: Str, message: Str, input: Str = "") {
-  saved = read_file_bytes("conjectures.dat")
-  expect run_command(command, input: input) == refusal(1, message)
-  expect read_file_bytes("conjectures.dat") == saved
-}
-
-fn no_such_column(column: Str) -> Text {
-  "no saved example has a value for {column}. To start that column, use `add`"
-}
-
-fn miscomputed(lines: [Str]) -> Text {
-  "these rows would break a theorem\n"
-    + lines.map(line => "  {line}\n").join("")
-    + "Check their values. If a theorem is wrong, use `reopen`"
 }
 
 test "a theorem is shown with its latest source" with scenarios {
@@ -574,8 +316,6 @@ test "a theorem that's reopened can be refuted" with scenarios {
   })
 }
 
-fn stating(text: Str) -> Text { shlex.join(["state", text]) }
-
 test "a statement takes the next number, sharp or not, and then falls like any other"
     with scenarios {
   with_collection(() => {
@@ -639,12 +379,6 @@ test "a statement with a mistake is refused" with scenarios {
   })
 }
 
-fn listed_ids(command: Str) -> Text {
-  lines =
-    run_command(command).stdout.lines().filter(line => line.starts_with("(")).map(line => "{line}")
-  lines.map(line => line.cut(' ').0).join(" ")
-}
-
 test "the lists can be limited to what we stated" with scenarios {
   with_collection(() => {
     expect run_command("add second.csv --budget 0").exit_code == 0
@@ -676,8 +410,6 @@ test "a file that isn't a collection is left alone" with scenarios {
     expect run_command("-c typo export") == no_such_file("typo")
   })
 }
-
-fn no_such_file(path: Str) -> CommandResult { refusal(2, "\"{path}\": no such file or folder") }
 
 test "correct doesn't take a missing collection for an empty one" with scenarios {
   rows = each("name,dim\n", "name,depth\nK3,1\n")

@@ -188,7 +188,7 @@ test "every short name is read back from a statement" {
   }
 }
 
-test "so are longer ones" (one: Pieces, other: Pieces, rest: Text) {
+test "a longer name is read back from a statement" (one: Pieces, other: Pieces, rest: Text) {
   names =
     [one, other].map(pieces => pieces.map(at => name_pieces[Int(at) % name_pieces.size]).join(""))
   expect_name_reads_back(normalized(names[0]), normalized(names[1] + rest))

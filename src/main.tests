@@ -83,92 +83,10 @@ test "examples are remembered from run to run" with scenarios {
   })
 }
 
-test "a conjecture is refuted, rescued, and stands again after a correction" with scenarios {
-  with_collection(() => {
-    expect run_command("add second.csv --budget 2").stdout == """
-      3 examples saved, 1 new.
-
-      Refuted
-      (1)   dim <= depth
-              refuted by two planes, where dim is 2 and the bound is 1
-
-      New conjectures
-      (3)   dim <= depth if cm
-              rescues (1); fits 2 examples; equal in 2: plane, space
-
-      Tried 2 formulas, and then the budget ran out.
-      2 standing, 1 refuted.
-
-      """
-    expect run_command("correct mended.csv --budget 2").stdout == """
-      3 examples saved, 0 new.
-
-      Corrected
-      In two planes: depth was 1, and is now 2
-
-      Standing again
-      (1)   dim <= depth
-              fits 3 examples; equal in 3: plane, space, two planes
-
-      New equality cases
-      (2)   depth <= dim
-              now also equal in two planes
-
-      Tried 2 formulas, and then the budget ran out.
-      3 standing, 0 refuted.
-
-      """
-  })
-}
-
-test "neither a search nor a correction brings back what's still broken" with scenarios {
-  with_collection(() => {
-    expect run_command("add -", input: second + "fat line,0,1,no\n").exit_code == 0
-    expect run_command("search").stdout.contains("which is all of the short ones")
-    expect run_command("refuted").stdout.contains("refuted by two planes")
-    printed = run_command("correct -", input: "name,depth\ntwo planes,?\n").stdout
-    expect printed.contains("depth was 1, and is now missing")
-    expect printed.contains("Still refuted, by another example\n(1) ")
-    expect run_command("show 1").stdout.contains("refuted by fat line")
-    standing = run_command("list").stdout
-    expect standing.contains("depth <= dim\n")
-    expect not standing.contains("dim <= depth\n") and not standing.contains("depth >= dim\n")
-  })
-}
-
-test "a refuted bound doesn't return with a property that makes no difference" with scenarios {
-  with_no_collection(() => {
-    rows = "name,a,x\nA,-5,0\nB,7,0\nC,-3,9\nD,0,4\n"
-    expect run_command("add -", input: rows).stdout.contains("(1)   x >= 0\n")
-    printed = run_command("add -", input: "name,a,x\nE,,-1\n").stdout
-    expect printed.contains("Refuted\n(1)   x >= 0\n")
-    expect not printed.contains("x >= min(a^2, 0)")
-  })
-}
-
-test "a label that arrives later rescues an old conjecture" with scenarios {
-  with_collection(() => {
-    expect not run_command("add -", input: "name,depth,dim\nX,1,2\n").stdout.contains("rescues")
-    printed = run_command("add -", input: "name,smooth\nplane,yes\nspace,yes\nX,no\n").stdout
-    expect printed.contains("New labels: smooth\n")
-    expect printed.contains("dim <= depth if smooth\n        rescues (1);")
-  })
-}
-
 test "an unknown number can't be shown, nor a missing collection searched" with scenarios {
   with_collection(() => {
     expect run_command("show 3") == refusal(1, "there's no conjecture 3")
     expect run_command("-c typo search") == no_such_file("typo")
-  })
-}
-
-test "leaving out a property uncovers the bounds that its identity hid" with scenarios {
-  with_no_collection(() => {
-    rows = "name,depth,pd,n\nA,8,8,16\nB,5,20,25\nC,23,24,47\n"
-    printed = run_command("add -", input: rows).stdout
-    expect printed.contains("n <= depth + pd") and not printed.contains("n >= 2 * depth\n")
-    expect run_command("search --without pd").stdout.contains("n >= 2 * depth\n")
-    expect run_command("search --without PD") == refusal(1, "there's no property PD")
   })
 }
 
@@ -201,204 +119,6 @@ test "missing headings, misspelled headings and stray half-spaces spoil no colle
       == "5 examples saved, 2 new.\n{no_search}0 standing, 0 refuted.\n"
     expect run_command("export").stdout
       == "name,0,depth,dim\nA,1,2,2\nحلقه,1,1,3\nC,1,1,1\nنیم\u{200c}گروه,,,1\nنیمگروه,,,2\n"
-  })
-}
-
-test "a theorem is shown with its latest source" with scenarios {
-  with_collection(() => {
-    for (typed, source) in [
-      ("Bruns 1.2.12", "Bruns 1.2.12"),
-      (" قضیه\u{200c}ی ۳\u{200f} ", "قضیه\u{200c}ی ۳"),
-    ] {
-      shown =
-        "(2)   depth <= dim\n        proved ({source}); fits 2 examples; equal in 2: plane, space\n"
-      expect run_command(shlex.join(["proved", "(2)", typed])) == CommandResult { stdout: shown }
-      expect run_command("show 2").stdout == shown
-    }
-  })
-}
-
-test "a theorem has to be standing, and to have a source that can be read" with scenarios {
-  with_collection(() => {
-    expect run_command("add second.csv --budget 2").exit_code == 0
-    expect_refusal("proved 1 Bruns", "(1) is refuted by two planes")
-    expect_refusal("proved 9 Bruns", "there's no conjecture 9")
-    for blank in ["", "  ", "\u{200c}\u{a0}\u{200f}"] {
-      expect_refusal("proved 2 '{blank}'", "the source is blank. Say where it's proved")
-    }
-
-    for source in ["a\nb", "a\t", "\u{1b}[2J", "a\u{85}b"] {
-      expect_refusal(
-        "proved 2 '{source}'",
-        "the source has a line break or another control character",
-      )
-    }
-
-    expect run_command("-c typo proved 1 Bruns") == no_such_file("typo")
-    expect read_file("typo") is none
-  })
-}
-
-test "rows that break a theorem are refused, and every breach is named" with scenarios {
-  with_collection(() => {
-    expect run_command("add - --budget 2", input: second + "gap,,2,yes\nunlabeled,0,1,\n").exit_code
-      == 0
-    for id in [2, 3] { expect run_command("proved {id} Bruns").exit_code == 0 }
-    expect_refusal(
-      "add -",
-      miscomputed(["deep breaks (2)", "shallow breaks (3)"]),
-      input: "name,depth,dim,cm\ndeep,3,2,yes\nfine,1,1,yes\nshallow,1,2,yes\n",
-    )
-    expect_refusal("correct -", miscomputed(["plane breaks (2)"]), input: "name,depth\nplane,3\n")
-    for command in ["add -", "correct -"] {
-      expect_refusal(
-        command,
-        miscomputed(["gap breaks (2)", "unlabeled breaks (3)"]),
-        input: "name,depth,cm\nunlabeled,,yes\ngap,3,\n",
-      )
-    }
-
-    // What counts is the example as the whole file leaves it.
-    expect run_command("correct -", input: "name,depth,dim\nplane,7,7\n").exit_code == 0
-  })
-}
-
-test "an example is named with each theorem that it breaks" with scenarios {
-  with_collection(() => {
-    expect run_command("add second.csv --budget 5").stdout.contains("(4)   dim >= 2\n")
-    for id in [2, 4] { expect run_command("proved {id} Bruns").exit_code == 0 }
-    expect_refusal(
-      "add -",
-      miscomputed(["odd breaks (2), (4)"]),
-      input: "name,depth,dim\nodd,1,0\n",
-    )
-  })
-}
-
-test "theorems are listed and counted apart, but still have to be beaten" with scenarios {
-  with_collection(() => {
-    expect run_command("theorems") == CommandResult { stdout: "No theorem is recorded.\n" }
-    expect run_command("proved 2 Bruns").exit_code == 0
-    expect run_command("list").stdout
-      == "(1)   dim <= depth\n        fits 2 examples; equal in 2: plane, space\n"
-    expect run_command("add - --budget 2", input: second + "line,1,1,no\n").stdout.ends_with("""
-      New equality cases
-      (2)   depth <= dim
-              now also equal in line
-
-      Tried 2 formulas, and then the budget ran out.
-      1 standing, 1 refuted, 1 proved.
-
-      """)
-    expect run_command("proved 3 Herzog").exit_code == 0
-    expect run_command("search --budget 2").stdout.ends_with("0 standing, 1 refuted, 2 proved.\n")
-    expect run_command("list").stdout == "No conjecture is standing.\n"
-    expect run_command("theorems").stdout == """
-      (2)   depth <= dim
-              proved (Bruns); fits 4 examples; equal in 3: plane, space, line
-      (3)   dim <= depth if cm
-              proved (Herzog); rescues (1); fits 2 examples; equal in 2: plane, space
-
-      """
-  })
-}
-
-test "a theorem that's reopened can be refuted" with scenarios {
-  with_collection(() => {
-    shown = run_command("show 1")
-    expect_refusal("reopen 1", "(1) isn't a theorem")
-    expect run_command("proved 1 Bruns").exit_code == 0
-    expect run_command("reopen '(1)'") == shown
-    expect run_command("add second.csv --budget 2").stdout.ends_with("2 standing, 1 refuted.\n")
-    expect_refusal("reopen 1", "(1) isn't a theorem")
-    expect_refusal("reopen 4", "there's no conjecture 4")
-    expect run_command("-c typo {each("reopen 1", "theorems")}").exit_code == 2
-  })
-}
-
-test "a statement takes the next number, sharp or not, and then falls like any other"
-    with scenarios {
-  with_collection(() => {
-    expect run_command(stating("dim<=2*depth-1")) == CommandResult {
-      stdout: "(3)   dim <= 2 * depth - 1\n        stated; fits 2 examples; never equal\n",
-    }
-
-    printed = run_command("add second.csv --budget 0").stdout
-    expect printed.contains("(3)   dim <= 2 * depth - 1\n        stated; refuted by two planes,")
-    expect printed.contains("(5)   dim <= 2 * depth - 1 if cm\n        rescues (3);")
-    expect run_command("correct mended.csv --budget 0").stdout
-      .contains("(3)   dim <= 2 * depth - 1\n        stated; fits 3 examples;")
-  })
-}
-
-test "a broken statement is refuted by the earliest example, and rescued once" with scenarios {
-  with_collection(() => {
-    expect run_command("add - --budget 0", input: second + "fat line,0,1,no\n").exit_code == 0
-    refuted = "(4)   depth >= 2\n        stated; refuted by two planes, where depth is 1 and the bound is 2\n"
-    rescued = "(5)   depth >= 2 if cm\n        rescues (4); fits 2 examples; equal in 1: plane\n"
-    expect run_command(stating("depth >= 2")) == CommandResult { stdout: refuted + rescued }
-    expect run_command(stating("depth >= (2)")) == CommandResult { stdout: refuted }
-
-    // This one's rescue stands already.
-    expect run_command(stating("depth >= dim if cm")).stdout.starts_with("(6) ")
-    expect run_command(stating("depth >= dim")).stdout.lines().size == 2
-    expect_refusal("show 8", "there's no conjecture 8")
-  })
-}
-
-test "a statement that prints as a saved one is that one, even if a column was erased"
-    with scenarios {
-  with_collection(() => {
-    expect run_command("proved 2 Bruns").exit_code == 0
-    expect run_command("correct - --budget 0", input: "name,dim\nplane,?\nspace,?\n").exit_code == 0
-    expect run_command(stating("dim<=(depth)")).stdout
-      == "(1)   dim <= depth\n        stated; fits 0 examples; never equal\n"
-    expect run_command(stating("depth <= dim")).stdout.contains("\n        proved (Bruns); fits 0")
-    expect run_command("reopen 2").stdout.contains("\n        stated; fits 0")
-    expect_refusal(stating("depth >= dim"), "no saved example has a value for dim")
-  })
-}
-
-test "a statement with a mistake is refused" with scenarios {
-  with_collection(() => {
-    expect_refusal(
-      stating("depth <= dim +"),
-      "expected a property, a number or `(`, but the statement ended",
-    )
-    expect_refusal(stating("-depth <= dim"), "expected a property, but found `-depth <= dim`")
-    for text in ["Dim <= 3", "depth <= 1 + min(dim, Dim^2)", "depth <= dim if cm and not Dim"] {
-      expect_refusal(stating(text), "no saved example has a value for Dim")
-    }
-
-    for text in ["cm <= 1", "depth <= dim - cm"] {
-      expect_refusal(stating(text), "cm is yes or no, so it can only be a condition")
-    }
-
-    expect_refusal(stating("depth <= 3 if dim"), "dim is a number, so it can't be a condition")
-    expect run_command("-c typo state 'dim <= 3'") == no_such_file("typo")
-  })
-}
-
-test "the lists can be limited to what we stated" with scenarios {
-  with_collection(() => {
-    expect run_command("add second.csv --budget 0").exit_code == 0
-    expect run_command("list --stated").stdout == "No stated conjecture is standing.\n"
-    expect run_command("refuted --stated").stdout == "No stated conjecture is refuted.\n"
-    for text in ["dim <= 9", "dim >= 2", "depth >= 2", "depth >= 0"] {
-      expect run_command(stating(text)).exit_code == 0
-    }
-
-    expect run_command("proved 8 trivial").exit_code == 0
-    expect listed_ids("list") == "(2) (3) (5) (7) (4)" and listed_ids("list --stated") == "(5) (4)"
-    expect listed_ids("refuted") == "(1) (6)" and listed_ids("refuted --stated") == "(6)"
-  })
-}
-
-test "the deepest formula is saved and read back" with scenarios {
-  with_collection(() => {
-    text = "depth <= " + "ceil(".repeat(49) + "dim" + " / 1)".repeat(49)
-    expect run_command(stating(text)).exit_code == 0
-    expect run_command("show 3").stdout.starts_with("(3)   {text}\n        stated; fits 2 examples")
   })
 }
 

@@ -1,7 +1,7 @@
 // The tests here and in end_to_end/ run the real main on a simulated machine. This file has the
 // helpers that they share, and the tests that span many commands.
 import shlex
-import server/scenarios { CommandResult, read_file_bytes, run_command }
+import server/scenarios { CommandResult, read_file_bytes, run_command, write_file }
 import ./helpers { rows_of }
 
 pub const first = "name,depth,dim,cm\nplane,2,2,yes\nspace,3,3,yes\n"
@@ -169,5 +169,64 @@ test "a hunch becomes a theorem, catches a miscomputed row, and is reopened" wit
     expect run_command("list").stdout == rescue
     expect run_command("reopen 1").stdout
       == "{bound}stated; fits 5 examples; equal in 4: C5, P5, K3, 2K2\n"
+  })
+}
+
+test "a collection is refuted, corrected, given a theorem and searched again" with scenarios {
+  fallen = "(1)   dim <= depth\n        "
+  theorem = "(2)   depth <= dim\n"
+    + "        proved (Bruns and Herzog); fits 3 examples; equal in 2: plane, space\n"
+  with_no_collection(() => {
+    write_file("rings.csv", "name;depth;dim;cm\nplane;2;2;yes\nspace;۳;۳;بله\n")
+    expect run_command("add rings.csv --budget 2").stdout == """
+      2 examples saved, 2 new.
+      New properties: depth, dim
+      New labels: cm
+
+      New conjectures
+      (1)   dim <= depth
+              fits 2 examples; equal in 2: plane, space
+      (2)   depth <= dim
+              fits 2 examples; equal in 2: plane, space
+
+      Tried 2 formulas, and then the budget ran out.
+      2 standing, 0 refuted.
+
+      """
+    expect report_of("add", second + "fat line,0,1,no\n")
+      == "4 examples saved, 2 new.\n\n"
+        + "Refuted\n{fallen}refuted by two planes, where dim is 2 and the bound is 1\n\n"
+        + "New conjectures\n(3)   dim <= depth if cm\n"
+        + "        rescues (1); fits 2 examples; equal in 2: plane, space\n"
+        + "{no_search}2 standing, 1 refuted.\n"
+    expect_refusal(
+      "remove 'two planes'",
+      "two planes is the counterexample to (1), so it can't be removed. "
+        + "If it's wrong, first `correct` its values, or erase them with `?`",
+    )
+    expect report_of("correct", "name,depth\ntwo planes,?\n")
+      == "4 examples saved, 0 new.\n\nCorrected\nIn two planes: depth was 1, and is now missing\n\n"
+        + "Still refuted, by another example\n"
+        + "{fallen}refuted by fat line, where dim is 1 and the bound is 0\n"
+        + "{no_search}2 standing, 1 refuted.\n"
+    expect run_command("proved 2 'Bruns and Herzog'") == CommandResult { stdout: theorem }
+    expect run_command("search --budget 4 --without dim").stdout == """
+      4 examples saved, 0 new.
+
+      New conjectures
+      (4)   depth >= 0
+              fits 3 examples; equal in 1: fat line
+      (5)   depth <= 0 if not cm
+              fits 1 example; equal in 1: fat line
+      (6)   depth >= 2 if cm
+              fits 2 examples; equal in 1: plane
+
+      Tried 4 formulas, and then the budget ran out.
+      4 standing, 1 refuted, 1 proved.
+
+      """
+    expect run_command("theorems") == CommandResult { stdout: theorem }
+    expect run_command("-c rings.csv list")
+      == refusal(2, "rings.csv is damaged, or isn't a collection")
   })
 }

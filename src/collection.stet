@@ -1,7 +1,7 @@
 // The group's examples and conjectures. Only this module can change them, so its claims hold
 // whatever the search proposes.
 import ./columns { check_columns, names_saved_columns }
-import ./example { Examples }
+import ./example { Examples, no_example_named }
 import ./rows {
   Rows, can_add, can_correct, is_addition, is_correction, starts_no_column, with_additions,
   with_corrections,
@@ -23,12 +23,46 @@ pub fn Conjecture.is_theorem(self) -> Bool { @source is not none }
 
 pub fn Conjecture.is_open(self) -> Bool { @is_standing() and not @is_theorem() }
 
+// Conjectures are numbered from (1), like equations. A name such as C5 could be an example's.
+pub fn id_of(at: Int) -> Text { "({at + 1})" }
+
+fn ids_of(positions: [Int]) -> Text { positions.map(at => id_of(at)).join(", ") }
+
 // The examples that would break a theorem, each with the positions of the theorems that it breaks.
 pub data Miscomputed { breaches: Map<Text, List<Int>> }
 
+// This takes a line for each example, since there may be any number of them.
+pub Miscomputed is Shown {
+  fn text(self) -> Text {
+    var message = "these rows would break a theorem\n"
+    for name, positions in @breaches { message += "  {name} breaks {ids_of(positions)}\n" }
+    message + "Check their values. If a theorem is wrong, use `reopen`"
+  }
+}
+
 pub type MarkError = refuted(at: Int, counterexample: Text) | not_a_theorem(at: Int)
 
+pub MarkError is Shown {
+  fn text(self) -> Text {
+    match self {
+      :refuted(at, name) => "{id_of(at)} is refuted by {name}"
+      :not_a_theorem(at) => "{id_of(at)} isn't a theorem"
+    }
+  }
+}
+
 pub type RemovalError = not_saved(name: Text) | is_counterexample(name: Text, positions: List<Int>)
+
+pub RemovalError is Shown {
+  fn text(self) -> Text {
+    match self {
+      :not_saved(name) => no_example_named(name)
+      :is_counterexample(name, positions) =>
+        "{name} is the counterexample to {ids_of(positions)}, so it can't be removed. "
+          + "If it's wrong, first `correct` its values, or erase them with `?`"
+    }
+  }
+}
 
 // Conjectures are never removed or moved, so a position identifies one for good.
 pub type Collection { pub readonly examples: Examples, pub readonly conjectures: List<Conjecture> }

@@ -1,10 +1,20 @@
 // Checks the names in a new statement. With a misspelled one, it would apply to no example, and so
 // would stand for good.
-import ./example { Examples }
+import ./example { Examples, no_value_for }
 import ./formula { Formula }
 import ./statement { Statement }
 
 pub type ColumnError = no_value(Text) | not_a_property(Text) | not_a_label(Text)
+
+pub ColumnError is Shown {
+  fn text(self) -> Text {
+    match self {
+      :no_value(column) => no_value_for(column)
+      :not_a_property(column) => "{column} is yes or no, so it can only be a condition"
+      :not_a_label(column) => "{column} is a number, so it can't be a condition"
+    }
+  }
+}
 
 spec fn holds(examples: Examples, column: Text, wants_number: Bool) -> Bool {
   any _, example in examples {

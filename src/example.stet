@@ -21,6 +21,10 @@ pub data Example { values: Map<Text, Value> = Map() }
 // Examples by their names, in the order that they arrived.
 pub type Examples = Map<Text, Example>
 
+// Several refusals begin with these words.
+pub fn no_example_named(name: Str) -> Text { "no saved example is named {name}" }
+pub fn no_value_for(column: Str) -> Text { "no saved example has a value for {column}" }
+
 // True if this has all of the values that `earlier` has, and perhaps more.
 pub spec fn Example.extends(self, earlier: Example) -> Bool {
   every column, value in earlier.values { @values.get(column) == value }

@@ -2,11 +2,10 @@
 import cli
 import io
 import system
-import ./collection { Collection, Conjecture, MarkError, Miscomputed, RemovalError, is_removal }
-import ./columns { ColumnError }
+import ./collection { Collection, Conjecture, Miscomputed, is_removal }
 import ./example { properties_of }
 import ./news
-import ./notation { NotationError }
+import ./notation
 import ./report
 import ./round
 import ./rows { MergeError, is_addition, is_correction, starts_no_column }
@@ -51,10 +50,24 @@ data Listing {
 Options is cli.Cli { collection as "-c --collection FILE", command as "COMMAND" }
 Search is cli.Cli { without as "--without PROPERTY" }
 
-data NoSuchConjecture { id: Text }
-data NoSuchProperty { name: Text }
-data NotUtf8 {}
-type SourceError = blank | unprintable
+type ArgumentError =
+  | not_utf8
+  | no_such_conjecture(id: Text)
+  | no_such_property(name: Text)
+  | blank_source
+  | unprintable_source
+
+ArgumentError is Shown {
+  fn text(self) -> Text {
+    match self {
+      :not_utf8 => "the rows aren't UTF-8. Save them as \"CSV UTF-8\""
+      :no_such_conjecture(id) => "there's no conjecture {id}"
+      :no_such_property(name) => "there's no property {name}"
+      :blank_source => "the source is blank. Say where it's proved"
+      :unprintable_source => "the source has a line break or another control character"
+    }
+  }
+}
 
 fn run(path: Path, command: Command) -> Text {
   // What's saved is what was loaded, with just the change that the command asks for.
@@ -185,7 +198,7 @@ fn read_sheet(file: cli.FileOrDash) -> Sheet {
   }
 
   contents = io.reader_or_stdin(file.path()).read_all()
-  sheet.parse(contents.utf8() else fail NotUtf8 {})
+  sheet.parse(contents.utf8() else fail ArgumentError.not_utf8)
 }
 
 fn revise(
@@ -249,44 +262,29 @@ fn mark<E>(path: Path, id: Str, change: readonly fn(edit Collection, Int) fails 
 }
 
 fn position_named(id: Str, collection: Collection) -> Int {
-  report.position_of(id, collection) else fail NoSuchConjecture { id }
+  report.position_of(id, collection) else fail ArgumentError.no_such_conjecture(id)
 }
 
 fn source_from(typed: Str) -> Text {
   source = unmarked(typed)
-  if source.chars.any(character => character.is_unsafe_to_print()) { fail SourceError.unprintable }
-  if trimmed(source).is_empty() { fail SourceError.blank }
+  if source.chars.any(character => character.is_unsafe_to_print()) {
+    fail ArgumentError.unprintable_source
+  }
+
+  if trimmed(source).is_empty() { fail ArgumentError.blank_source }
   trimmed(source)
 }
 
 fn property_named(typed: Str, collection: Collection) -> Text {
   name = normalized(typed)
-  if not properties_of(collection.examples).has(name) { fail NoSuchProperty { name } }
+  if not properties_of(collection.examples).has(name) { fail ArgumentError.no_such_property(name) }
   name
 }
 
-fn explain(error: MergeError) -> Text {
-  match error {
-    :conflict(name, column, saved, given) =>
-      "{name} is saved with {column} = {saved}, not {given}. To change it, use `correct`"
-    :repeated_headings => "the headings seem to be repeated. A new example can't be called `name`"
-    :no_such_example(name) => "no saved example is named {name}. To add it, use `add`"
-    :no_such_column(column) =>
-      "no saved example has a value for {column}. To start that column, use `add`"
-    :mixed_column(column, has_number, has_label) =>
-      "{column} is a number for {has_number}, but yes or no for {has_label}"
-  }
-}
-
-// This takes a line for each example, since there may be any number of them.
-fn report_miscomputed(error: Miscomputed) -> u8 {
-  var message = "conjectures: these rows would break a theorem\n"
-  for name, positions in error.breaches {
-    message += "  {name} breaks {report.ids_of(positions)}\n"
-  }
-
-  io.print_error(message + "Check their values. If a theorem is wrong, use `reopen`")
-  1
+// Unlike `report_error`, this keeps line breaks.
+fn report_lines(exit_code: u8, message: Str) -> u8 {
+  io.print_error("conjectures: {message}")
+  exit_code
 }
 
 fn report_error(exit_code: u8, message: Str) -> u8 {
@@ -298,31 +296,10 @@ fn main() -> u8 {
   path: Path = options.collection?.path() else "conjectures.dat"
   text = run(path, options.command) catch e {
     return match e {
-      NotUtf8(_) => report_error(1, "the rows aren't UTF-8. Save them as \"CSV UTF-8\"")
-      sheet.SheetError(error) => report_error(1, error.text())
-      MergeError(error) => report_error(1, explain(error))
-      Miscomputed(error) => report_miscomputed(error)
-      RemovalError(:not_saved(name)) => report_error(1, "no saved example is named {name}")
-      RemovalError(:is_counterexample(name, positions)) => report_error(
-        1,
-        "{name} is the counterexample to {report.ids_of(positions)}, so it can't be removed. "
-          + "If it's wrong, first `correct` its values, or erase them with `?`",
-      )
-      NotationError(error) => report_error(1, error.text())
-      ColumnError(:no_value(column)) => report_error(1, "no saved example has a value for {column}")
-      ColumnError(:not_a_property(column)) =>
-        report_error(1, "{column} is yes or no, so it can only be a condition")
-      ColumnError(:not_a_label(column)) =>
-        report_error(1, "{column} is a number, so it can't be a condition")
-      MarkError(:refuted(at, name)) => report_error(1, "{report.id_of(at)} is refuted by {name}")
-      MarkError(:not_a_theorem(at)) => report_error(1, "{report.id_of(at)} isn't a theorem")
-      SourceError(:blank) => report_error(1, "the source is blank. Say where it's proved")
-      SourceError(:unprintable) =>
-        report_error(1, "the source has a line break or another control character")
-      NoSuchConjecture(error) => report_error(1, "there's no conjecture {error.id}")
-      NoSuchProperty(error) => report_error(1, "there's no property {error.name}")
-      store.Damaged(_) => report_error(2, "{path} is damaged, or isn't a collection")
+      store.Damaged(damaged) => report_error(2, damaged.text_for(path))
       io.Error(error) => report_error(2, "{error}")
+      Miscomputed(refusal) => report_lines(1, refusal.text())
+      else => report_error(1, "{e}")  // Each refusal words itself, beside its type.
     }
   }
 

@@ -1,16 +1,11 @@
 // Describes conjectures, with their evidence.
-import ./collection { Collection, Conjecture }
+import ./collection { Collection, Conjecture, id_of }
 import ./example { Examples }
 import ./spelling { in_line, normalized }
 import ./statement { Statement }
 
 // A list names this many of a conjecture's equality cases, and counts the rest.
 const names_in_a_list = 5
-
-// Conjectures are numbered from (1), like equations. A name such as C5 could be an example's.
-pub fn id_of(at: Int) -> Text { "({at + 1})" }
-
-pub fn ids_of(positions: [Int]) -> Text { positions.map(at => id_of(at)).join(", ") }
 
 // The number may be typed with its parentheses, or without.
 pub fn position_of(id: Str, collection: Collection) -> Int? {

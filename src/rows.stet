@@ -1,5 +1,5 @@
 // Merges incoming rows with the saved examples, as additions or as corrections.
-import ./example { Example, Examples, Value }
+import ./example { Example, Examples, Value, no_example_named, no_value_for }
 
 // A none says that the value is unknown. A column that the row is silent about has no entry.
 pub type Row = Map<Text, Value?>
@@ -13,6 +13,20 @@ pub type MergeError =
   | no_such_example(name: Text)
   | no_such_column(column: Text)
   | mixed_column(column: Text, has_number: Text, has_label: Text)
+
+pub MergeError is Shown {
+  fn text(self) -> Text {
+    match self {
+      :conflict(name, column, saved, given) =>
+        "{name} is saved with {column} = {saved}, not {given}. To change it, use `correct`"
+      :repeated_headings => "the headings seem to be repeated. A new example can't be called `name`"
+      :no_such_example(name) => "{no_example_named(name)}. To add it, use `add`"
+      :no_such_column(column) => "{no_value_for(column)}. To start that column, use `add`"
+      :mixed_column(column, has_number, has_label) =>
+        "{column} is a number for {has_number}, but yes or no for {has_label}"
+    }
+  }
+}
 
 // The value that a row gives for a column. It's none for a `?` and for a blank.
 spec fn given_value(rows: Rows, name: Text, column: Text) -> Value? {

@@ -11,6 +11,8 @@ Saved is Bytes { is_saved = true }
 
 pub data Damaged {}
 
+pub fn Damaged.text_for(self, path: Path) -> Text { "{path} is damaged, or isn't a collection" }
+
 pub fn load(path: Path) -> Collection { decode(io.read(path)) }
 
 // Changes the saved collection while other runs wait, or starts one if that's allowed. Returns the

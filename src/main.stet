@@ -7,8 +7,8 @@ import ./example { properties_of }
 import ./news
 import ./notation
 import ./report
-import ./round
-import ./rows { MergeError, is_addition, is_correction, starts_no_column }
+import ./round { Effort }
+import ./rows { is_addition, is_correction, starts_no_column }
 import ./sheet { Sheet }
 import ./spelling { in_line, normalized, trimmed, unmarked }
 import ./statement { Statement }
@@ -148,17 +148,14 @@ fn run(path: Path, command: Command) -> Text {
   }
 
   // The report of `correct`, and of no other command, goes by its file.
-  claim before news.describe(correction: reported) {
-    if command is :correct(_, _) {
-      last sheet.parse returned given and reported is some(same) and identical(same, given)
-    } else {
-      reported is none
-    }
+  claim if command is :correct(_, _) { news.describe never called }
+  claim before news.describe_correction(sheet: reported) {
+    command is :correct(_, _) and last sheet.parse returned given and identical(reported, given)
   }
 
   // The search gets the budget that was asked for.
   claim before round.conjecture(budget: allowed) {
-    command is :add(_, search) | :correct(_, search) | :search(search) and allowed == search.budget
+    command is :add(_, asked) | :correct(_, asked) | :search(asked) and allowed == asked.budget
   }
 
   // A conjecture has just fallen only if it stood in the collection that was loaded.
@@ -167,16 +164,10 @@ fn run(path: Path, command: Command) -> Text {
   }
 
   match command {
-    :add(file, search) => {
-      given = read_sheet(file)
-      revise(path, search, may_start: true, (edit collection) => collection.add(given.rows))
-    }
-    :correct(file, search) => {
-      given = read_sheet(file)
-      revise(path, search, correction: given, (edit collection) => collection.correct(given.rows))
-    }
+    :add(file, options) => add(path, read_sheet(file), options)
+    :correct(file, options) => correct(path, read_sheet(file), options)
     :remove(typed) => remove(path, typed.text())
-    :search(search) => revise(path, search, (edit _collection) => {})
+    :search(options) => search(path, options)
     :state(text) => state(path, text.text())
     :proved(id, source) =>
       mark(path, id, (edit collection, at) => { collection.mark_proved(at, source_from(source)) })
@@ -201,20 +192,35 @@ fn read_sheet(file: cli.FileOrDash) -> Sheet {
   sheet.parse(contents.utf8() else fail ArgumentError.not_utf8)
 }
 
-fn revise(
-  path: Path,
-  search: Search,
-  may_start: Bool = false,
-  correction: read Sheet? = none,
-  change: readonly fn(edit Collection) fails MergeError | Miscomputed,
-) -> Text {
-  store.update(path, may_start, (edit collection) => {
+fn add(path: Path, given: Sheet, options: Search) -> Text {
+  store.update(path, may_start: true, (edit collection) => {
     before = collection
-    change(edit collection)
-    without = search.without.map(typed => property_named(typed, collection))
-    effort = round.conjecture(edit collection, before, search.budget, without)
-    news.describe(before, collection, effort, correction)
+    collection.add(given.rows)
+    effort = rescue_and_search(edit collection, before, options)
+    news.describe(before, collection, effort)
   })
+}
+
+fn correct(path: Path, given: Sheet, options: Search) -> Text {
+  store.update(path, (edit collection) => {
+    before = collection
+    collection.correct(given.rows)
+    effort = rescue_and_search(edit collection, before, options)
+    news.describe_correction(given, before, collection, effort)
+  })
+}
+
+fn search(path: Path, options: Search) -> Text {
+  store.update(path, (edit collection) => {
+    before = collection
+    effort = rescue_and_search(edit collection, before, options)
+    news.describe(before, collection, effort)
+  })
+}
+
+fn rescue_and_search(edit collection: Collection, before: Collection, options: Search) -> Effort {
+  without = options.without.map(typed => property_named(typed, collection))
+  round.conjecture(edit collection, before, options.budget, without)
 }
 
 fn remove(path: Path, typed: Str) -> Text {

@@ -9,40 +9,38 @@ import ./spelling { in_line }
 // What a run did to a conjecture.
 type Fate = proposed | upheld | refuted | still_refuted | refuted_by_another | reinstated
 
-// `correction` is the file that `correct` was given. An addition fills gaps and has blank cells
+// The report of `add` or `search`.
+pub fn describe(before: Collection, after: Collection, effort: Effort) -> Text {
+  arrivals(before.examples, after.examples) + conjecture_news(before, after, effort)
+}
+
+// The report of `correct`, which was given the sheet. An addition fills gaps and has blank cells
 // too, but only a correction lists them.
-pub fn describe(
+pub fn describe_correction(
+  sheet: Sheet,
   before: Collection,
   after: Collection,
   effort: Effort,
-  correction: read Sheet?,
 ) -> Text {
+  arrivals(before.examples, after.examples)
+    + section("Corrected", corrections(before.examples, after.examples))
+    + section("Left blank, and kept (? erases a value)", kept_values(sheet, after.examples))
+    + conjecture_news(before, after, effort)
+}
+
+fn conjecture_news(before: Collection, after: Collection, effort: Effort) -> Text {
+  refuted_by_another = with_fate(:refuted_by_another, before, after)
   proposed = report.most_equalities_first(after, with_fate(:proposed, before, after))
-  sections: List<(Str, Text)> = [
-    (
-      "Corrected",
-      if correction is none { "" } else { corrections(before.examples, after.examples) },
-    ),
-    (
-      "Left blank, and kept (? erases a value)",
-      if correction is some(sheet) { kept_values(sheet, after.examples) } else { "" },
-    ),
-    ("Refuted", entries(after, with_fate(:refuted, before, after))),
-    (
-      "Still refuted, by another example",
-      entries(after, with_fate(:refuted_by_another, before, after)),
-    ),
-    ("Standing again", entries(after, with_fate(:reinstated, before, after))),
-    ("New conjectures", entries(after, proposed)),
-    ("New equality cases", new_equalities(before, after)),
-  ]
+  section("Refuted", entries(after, with_fate(:refuted, before, after)))
+    + section("Still refuted, by another example", entries(after, refuted_by_another))
+    + section("Standing again", entries(after, with_fate(:reinstated, before, after)))
+    + section("New conjectures", entries(after, proposed))
+    + section("New equality cases", new_equalities(before, after))
+    + "\n{totals(after, effort)}"
+}
 
-  var text = arrivals(before.examples, after.examples)
-  for (heading, body) in sections {
-    if not body.is_empty() { text += "\n{heading}\n{body}" }
-  }
-
-  text + "\n" + totals(after, effort)
+fn section(heading: Str, body: Str) -> Text {
+  if body.is_empty() { "" } else { "\n{heading}\n{body}" }
 }
 
 fn with_fate(fate: Fate, before: Collection, after: Collection) -> List<Int> {

@@ -2,16 +2,16 @@
 import cli
 import io
 import system
+import ./arguments {
+  name_to_remove, position_named, property_named, read_sheet, source_from, statement_from,
+}
 import ./collection { Collection, Conjecture, Miscomputed, is_removal }
-import ./example { properties_of }
 import ./news
-import ./notation
 import ./report
 import ./round { Effort }
 import ./rows { is_addition, is_correction, starts_no_column }
 import ./sheet { Sheet }
-import ./spelling { in_line, normalized, trimmed, unmarked }
-import ./statement { Statement }
+import ./spelling { in_line, normalized }
 import ./store
 
 // Nothing is written but the collection, and only by `run`, whose claims say what may be saved.
@@ -49,25 +49,6 @@ data Listing {
 
 Options is cli.Cli { collection as "-c --collection FILE", command as "COMMAND" }
 Search is cli.Cli { without as "--without PROPERTY" }
-
-type ArgumentError =
-  | not_utf8
-  | no_such_conjecture(id: Text)
-  | no_such_property(name: Text)
-  | blank_source
-  | unprintable_source
-
-ArgumentError is Shown {
-  fn text(self) -> Text {
-    match self {
-      :not_utf8 => "the rows aren't UTF-8. Save them as \"CSV UTF-8\""
-      :no_such_conjecture(id) => "there's no conjecture {id}"
-      :no_such_property(name) => "there's no property {name}"
-      :blank_source => "the source is blank. Say where it's proved"
-      :unprintable_source => "the source has a line break or another control character"
-    }
-  }
-}
 
 fn run(path: Path, command: Command) -> Text {
   // What's saved is what was loaded, with just the change that the command asks for.
@@ -183,15 +164,6 @@ fn run(path: Path, command: Command) -> Text {
   }
 }
 
-fn read_sheet(file: cli.FileOrDash) -> Sheet {
-  claim before sheet.parse(text) {
-    last io.Reader.read_all returned whole and text.bytes == whole
-  }
-
-  contents = io.reader_or_stdin(file.path()).read_all()
-  sheet.parse(contents.utf8() else fail ArgumentError.not_utf8)
-}
-
 fn add(path: Path, given: Sheet, options: Search) -> Text {
   store.update(path, may_start: true, (edit collection) => {
     before = collection
@@ -232,11 +204,6 @@ fn remove(path: Path, typed: Str) -> Text {
   })
 }
 
-// An older collection may have a name that today's rules would read as another example's.
-fn name_to_remove(typed: Str, collection: Collection) -> Text {
-  if collection.examples.has(typed) { typed } else { normalized(typed) }
-}
-
 // Enters a statement, and shows it and any new rescue.
 fn state(path: Path, typed: Str) -> Text {
   store.update(path, (edit collection) => {
@@ -247,17 +214,6 @@ fn state(path: Path, typed: Str) -> Text {
   })
 }
 
-// What's pasted is looked up before it's read, since an older collection may have a name that
-// today's rules would spell another way.
-fn statement_from(typed: Str, collection: Collection) -> Statement {
-  pasted = unmarked(typed)
-  for saved in collection.conjectures {
-    if unmarked(saved.statement.text()) == trimmed(pasted) { return saved.statement }
-  }
-
-  notation.parse(typed)
-}
-
 // Changes how one conjecture is marked, and shows it.
 fn mark<E>(path: Path, id: Str, change: readonly fn(edit Collection, Int) fails E) -> Text {
   store.update(path, (edit collection) => {
@@ -265,26 +221,6 @@ fn mark<E>(path: Path, id: Str, change: readonly fn(edit Collection, Int) fails 
     change(edit collection, at)
     report.in_full(collection, at)
   })
-}
-
-fn position_named(id: Str, collection: Collection) -> Int {
-  report.position_of(id, collection) else fail ArgumentError.no_such_conjecture(id)
-}
-
-fn source_from(typed: Str) -> Text {
-  source = unmarked(typed)
-  if source.chars.any(character => character.is_unsafe_to_print()) {
-    fail ArgumentError.unprintable_source
-  }
-
-  if trimmed(source).is_empty() { fail ArgumentError.blank_source }
-  trimmed(source)
-}
-
-fn property_named(typed: Str, collection: Collection) -> Text {
-  name = normalized(typed)
-  if not properties_of(collection.examples).has(name) { fail ArgumentError.no_such_property(name) }
-  name
 }
 
 // Unlike `report_error`, this keeps line breaks.

@@ -2,7 +2,6 @@
 // helpers that they share, and the tests that span many commands.
 import shlex
 import server/scenarios { CommandResult, read_file_bytes, run_command, write_file }
-import ./helpers { rows_of }
 
 pub const first = "name,depth,dim,cm\nplane,2,2,yes\nspace,3,3,yes\n"
 pub const second = "name,depth,dim,cm\ntwo planes,1,2,no\n"
@@ -113,24 +112,6 @@ test "missing headings, misspelled headings and stray half-spaces spoil no colle
     expect run_command("export").stdout
       == "name,0,depth,dim\nA,1,2,2\nحلقه,1,1,3\nC,1,1,1\nنیم\u{200c}گروه,,,1\nنیمگروه,,,2\n"
   })
-}
-
-test "a pasted statement means the same even if an old name ends in a half-space" {
-  var collection = Collection.new()
-  collection.add(rows_of("A: n=1 بعد=2 بعد\u{200c}=3"))
-  for name in ["بعد\u{200c}", "بعد"] {
-    expect collection.propose(Statement {
-      target: "n",
-      direction: :at_most,
-      bound: :property(name),
-    })
-  }
-
-  for saved in collection.conjectures {
-    expect statement_from(" {saved.statement} ", collection) == saved.statement
-  }
-
-  expect statement_from("n <= بعد\u{200c}", collection) == collection.conjectures[1].statement
 }
 
 test "a hunch becomes a theorem, catches a miscomputed row, and is reopened" with scenarios {

@@ -2,7 +2,7 @@
 import cli
 import io
 import ./collection { Collection }
-import ./example { properties_of }
+import ./columns { properties_of }
 import ./notation
 import ./report
 import ./sheet { Sheet }

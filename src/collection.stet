@@ -1,6 +1,6 @@
 // The group's examples and conjectures. Only this module can change them, so its claims hold
 // whatever the search proposes.
-import ./columns { check_columns, names_saved_columns }
+import ./columns { check_stated_columns, states_saved_columns }
 import ./example { Examples, no_example_named }
 import ./rows {
   Rows, can_add, can_correct, is_addition, is_correction, starts_no_column, with_additions,
@@ -233,7 +233,7 @@ pub fn Collection.propose(edit self, statement: Statement) -> Bool {
 // one, whether or not it fits.
 pub fn Collection.state(edit self, statement: Statement) -> Int {
   spec is_known = any known in old @conjectures { known.statement == statement }
-  claim succeeds == (is_known or names_saved_columns(statement, old @examples))
+  claim succeeds == (is_known or states_saved_columns(statement, old @examples))
   claim identical(@examples, old @examples)
   claim if fails { @conjectures == old @conjectures }
   claim if succeeds {
@@ -259,7 +259,7 @@ pub fn Collection.state(edit self, statement: Statement) -> Int {
     return at
   }
 
-  check_columns(statement, @examples)
+  check_stated_columns(statement, @examples)
   counterexample = find_counterexample(statement, @examples)
   @conjectures.push(Conjecture { statement, counterexample, is_stated: true })
   @conjectures.size - 1

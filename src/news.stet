@@ -1,6 +1,7 @@
 // The report of one run: what differs between the collection that it found and the one it saved.
 import ./collection { Collection }
-import ./example { Example, Examples, labels_of, properties_of }
+import ./columns { labels_of, properties_of }
+import ./example { Example, Examples }
 import ./report { entries, equality_cases, names }
 import ./round { Effort }
 import ./sheet { Sheet }

@@ -1,5 +1,6 @@
 // Saves a broken inequality by asking for a label.
-import ./example { Examples, labels_of }
+import ./columns { labels_of }
+import ./example { Examples }
 import ./statement { Condition, Statement, max_conditions }
 
 // Returns a yes and a no for each label.

@@ -1,8 +1,8 @@
 // What each run does once its rows are in: rescue what they broke, and look for new bounds.
 import ./candidates
 import ./collection { Collection, Conjecture, is_earliest }
-import ./columns { names_saved_columns }
-import ./example { Examples, properties_of }
+import ./columns { properties_of, states_saved_columns }
+import ./example { Examples }
 import ./rescue { conditions_of, rescues }
 import ./search { find_bounds }
 import ./sharpness { each_is_sharper, is_sharper_somewhere, sharper_than_fewer }
@@ -152,7 +152,7 @@ pub fn state(edit collection: Collection, statement: Statement) -> Int {
   // A statement is only refused for cause. A known one keeps its number, and a new one takes the
   // next.
   spec is_known = any saved in old collection.conjectures { saved.statement == statement }
-  claim succeeds == (is_known or names_saved_columns(statement, old collection.examples))
+  claim succeeds == (is_known or states_saved_columns(statement, old collection.examples))
   claim if succeeds {
     collection.conjectures.get(result) is some(now)
       and now.statement == statement

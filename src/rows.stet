@@ -1,5 +1,6 @@
 // Merges incoming rows with the saved examples, as additions or as corrections.
-import ./example { Example, Examples, Value, no_example_named, no_value_for }
+import ./columns { columns_where, last_holder, no_value_for }
+import ./example { Example, Examples, Value, no_example_named }
 
 // A none says that the value is unknown. A column that the row is silent about has no entry.
 pub type Row = Map<Text, Value?>
@@ -161,7 +162,7 @@ pub spec fn starts_no_column(now: Examples, saved: Examples) -> Bool {
   }
 }
 
-spec fn names_saved_columns(rows: Rows, saved: Examples) -> Bool {
+spec fn corrects_saved_columns(rows: Rows, saved: Examples) -> Bool {
   every _, row in rows {
     every column, _ in row { has_column(saved, column) }
   }
@@ -171,7 +172,7 @@ spec fn names_saved_columns(rows: Rows, saved: Examples) -> Bool {
 // labels.
 pub spec fn can_correct(saved: Examples, rows: Rows) -> Bool {
   if any name, _ in rows { not saved.has(name) } { return false }
-  if not names_saved_columns(rows, saved) { return false }
+  if not corrects_saved_columns(rows, saved) { return false }
   every column: Text {
     is_of_one_kind(name => value_once_corrected(saved, rows, name, column))
   }
@@ -207,7 +208,7 @@ pub fn with_corrections(saved: Examples, rows: Rows) -> Examples {
     examples[name] = corrected(example, row)
   }
 
-  check_columns(rows, saved)
+  check_corrected_columns(rows, saved)
   check_kinds(examples)
   examples
 }
@@ -230,10 +231,10 @@ fn corrected(take example: Example, row: Row) -> Example {
 }
 
 // A correction under a misspelled heading would otherwise leave the wrong value in place.
-fn check_columns(rows: Rows, saved: Examples) {
-  claim succeeds == names_saved_columns(rows, saved)
+fn check_corrected_columns(rows: Rows, saved: Examples) {
+  claim succeeds == corrects_saved_columns(rows, saved)
 
-  columns = holders(saved, _ => true)
+  columns = columns_where(saved, _ => true)
   for _, row in rows {
     for column, _ in row {
       if not columns.has(column) { fail MergeError.no_such_column(column) }
@@ -246,31 +247,13 @@ fn check_kinds(examples: Examples) {
   claim succeeds
     == every column: Text { is_of_one_kind(name => saved_value(examples, name, column)) }
 
-  with_number = holders(examples, value => value is :number(_))
-  with_label = holders(examples, value => value is :label(_))
-  for column, has_number in with_number {
-    if with_label.get(column) is some(has_label) {
-      fail MergeError.mixed_column(column, has_number, has_label)
-    }
+  labels = columns_where(examples, value => value is :label(_))
+  for column in columns_where(examples, value => value is :number(_)) {
+    if not labels.has(column) { continue }
+    fail MergeError.mixed_column(
+      column,
+      last_holder(examples, column, value => value is :number(_)) else panic("it has a number"),
+      last_holder(examples, column, value => value is :label(_)) else panic("it has a label"),
+    )
   }
-}
-
-// For each column that has a wanted value, returns the name of an example that holds one.
-fn holders(examples: Examples, is_wanted: fn(Value) -> Bool) -> Map<Text, Text> {
-  claim every column, name in result {
-    saved_value(examples, name, column) is some(value) and is_wanted(value)
-  }
-
-  claim every _, example in examples {
-    every column, value in example.values { result.has(column) or not is_wanted(value) }
-  }
-
-  var found = Map<Text, Text>()
-  for name, example in examples {
-    for column, value in example.values {
-      if is_wanted(value) { found[column] = name }
-    }
-  }
-
-  found
 }

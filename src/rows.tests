@@ -44,3 +44,10 @@ test "a column holds numbers or labels, and not both" {
   expect with_corrections(saved(), rows_of("A: dim=yes; B: dim=no"))
     == examples_of("A: dim=yes cm=yes; B: dim=no")
 }
+
+test "the first mixed column is named, with its last number and its last label" {
+  expect with_additions(
+    saved(),
+    rows_of("C: cm=1 dim=no; D: dim=yes; E: dim=4; F: cm=no"),
+  ) fails :mixed_column("dim", "E", "D")
+}

@@ -1,4 +1,4 @@
-import ./example { properties_of }
+import ./columns { properties_of }
 import ./helpers { depth_at_least_dim, depth_at_most_dim, examples_of }
 
 fn found_in(text: Str, standing: [Statement] = []) -> List<Text> {

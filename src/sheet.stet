@@ -2,7 +2,8 @@
 import big { Integer }
 import csv
 import system
-import ./example { Examples, Value, labels_of, properties_of }
+import ./columns { labels_of, properties_of }
+import ./example { Examples, Value }
 import ./rows { Row, Rows }
 import ./spelling { normalized }
 

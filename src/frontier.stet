@@ -6,19 +6,19 @@ import ./sharpness { Side, bounds_side, has_term, is_sharper_somewhere, is_sharp
 import ./statement { Direction, Statement }
 
 // A number for each example in order, or none where it's missing.
-pub type Column = List<Integer?>
+pub type PerExample = List<Integer?>
 
 pub type Frontier {
   pub readonly examples: read Examples,
-  sharpest: Map<Side, Column> = Map(),
+  sharpest: Map<Side, PerExample> = Map(),
   pub readonly recorded: ProofOnly<List<Statement>> = proof_only([]),
 }
-  claim every _, column in @sharpest { column.size == @examples.size }
+  claim every _, kept in @sharpest { kept.size == @examples.size }
   claim covers_all(@sharpest, @recorded, @examples)
 
 // True if none of the statements is sharper anywhere than the bounds that are kept.
 spec fn covers_all(
-  sharpest: Map<Side, Column>,
+  sharpest: Map<Side, PerExample>,
   statements: [Statement],
   examples: Examples,
 ) -> Bool {
@@ -30,15 +30,15 @@ spec fn covers_all(
 }
 
 spec fn covers(
-  sharpest: Map<Side, Column>,
+  sharpest: Map<Side, PerExample>,
   statement: Statement,
   side: Side,
   examples: Examples,
 ) -> Bool {
-  column = sharpest.get(side) else return false
+  kept = sharpest.get(side) else return false
   every at in 0..examples.size {
     if statement.exact_slack(examples.value_at(at)) is some(slack) {
-      column.get(at) is some(some(best)) and room_left(best, side, examples.value_at(at)) <= slack
+      kept.get(at) is some(some(best)) and room_left(best, side, examples.value_at(at)) <= slack
     }
   }
 }
@@ -55,7 +55,7 @@ pub fn Frontier.new(examples: Examples) -> Frontier {
   Frontier { examples }
 }
 
-pub fn Frontier.bounds(self, side: Side) -> Column {
+pub fn Frontier.bounds(self, side: Side) -> PerExample {
   @sharpest.get(side) else List.filled(@examples.size, none)
 }
 
@@ -69,7 +69,7 @@ pub fn Frontier.record(edit self, statement: Statement) {
   sides = sides_of(statement)
   for done, side in sides {
     invariant identical(@examples, old @examples) and @recorded == old @recorded
-    invariant every _, column in @sharpest { column.size == @examples.size }
+    invariant every _, kept in @sharpest { kept.size == @examples.size }
     invariant covers_all(@sharpest, @recorded, @examples)
     invariant every at in 0..done { covers(@sharpest, statement, sides[at], @examples) }
 
@@ -80,7 +80,7 @@ pub fn Frontier.record(edit self, statement: Statement) {
 }
 
 // Returns the side's bounds, with those that a statement's slacks imply wherever they're sharper.
-fn Frontier.tightened(self, side: Side, slacks: Column) -> Column {
+fn Frontier.tightened(self, side: Side, slacks: PerExample) -> PerExample {
   proved require slacks.size == @examples.size
   claim result.size == @examples.size
   claim every at, slack in slacks {
@@ -89,8 +89,8 @@ fn Frontier.tightened(self, side: Side, slacks: Column) -> Column {
     }
   }
 
-  claim if @sharpest.get(side) is some(column) {
-    every at, bound in column {
+  claim if @sharpest.get(side) is some(kept) {
+    every at, bound in kept {
       if bound is some(was) {
         result[at] is some(now) and not is_sharper(side.direction, was, now)
       }

@@ -3,7 +3,7 @@ import parallel
 import ./candidates { Candidates }
 import ./example { Examples }
 import ./formula { Formula }
-import ./frontier { Column, Frontier, is_sharper }
+import ./frontier { Frontier, PerExample, is_sharper }
 import ./rescue { conditions_of, rescues }
 import ./sharpness { Side, each_is_sharper, sharper_than_fewer }
 import ./statement { Condition, Direction, Statement }
@@ -19,7 +19,7 @@ data Class { condition: Condition, members: List<Int>, outsiders: List<Int> }
 data Survey { examples: read Examples, everyone: List<Int>, classes: List<Class> }
 
 // A side to bound, with its property's values and the bounds to beat.
-data Goal { side: Side, values: Column, to_beat: Column }
+data Goal { side: Side, values: PerExample, to_beat: PerExample }
 
 // A statement that fits, and the number of examples where it's an equality.
 data Lead { statement: Statement, equalities: Int }
@@ -151,11 +151,11 @@ fn Survey.new(examples: Examples, conditions: [Condition]) -> Survey {
 fn goals_for(targets: [Text], examples: Examples, frontier: Frontier) -> List<Goal> {
   targets.flat_map(property => Direction.all.map(direction => {
     side = Side { property, direction }
-    Goal { side, values: column_of(:property(property), examples), to_beat: frontier.bounds(side) }
+    Goal { side, values: values_of(:property(property), examples), to_beat: frontier.bounds(side) }
   }))
 }
 
-fn column_of(formula: Formula, examples: Examples) -> Column {
+fn values_of(formula: Formula, examples: Examples) -> PerExample {
   examples.map((_, example) => formula.evaluate(example))
 }
 
@@ -163,7 +163,7 @@ fn column_of(formula: Formula, examples: Examples) -> Column {
 fn Survey.leads_from(self, formula: Formula, length: Int, goals: [Goal]) -> List<Lead> {
   claim every lead in result { lead.statement.bound == formula }
 
-  bounds = column_of(formula, @examples)
+  bounds = values_of(formula, @examples)
   var leads = List<Lead>()
   for goal in goals {
     if not can_bound(formula, goal.side) { continue }
@@ -179,7 +179,7 @@ fn Survey.leads_from(self, formula: Formula, length: Int, goals: [Goal]) -> List
 }
 
 // This is the rule of `rescues`, applied to bounds that are already worked out.
-fn Goal.lead_within(self, class: Class, formula: Formula, bounds: Column) -> Lead? {
+fn Goal.lead_within(self, class: Class, formula: Formula, bounds: PerExample) -> Lead? {
   :sharper(equalities) = @fit(bounds, class.members) else return none
   if @fit(bounds, class.outsiders) is not :broken { return none }
   Lead { statement: @statement(formula).with_condition(class.condition), equalities }
@@ -199,7 +199,7 @@ fn Goal.statement(self, take bound: Formula) -> Statement {
   Statement { target: @side.property, direction: @side.direction, bound }
 }
 
-fn Goal.fit(self, bounds: Column, positions: [Int]) -> Fit {
+fn Goal.fit(self, bounds: PerExample, positions: [Int]) -> Fit {
   var equalities = 0, is_sharper_somewhere = false
   for at in positions {
     some(bound) = bounds[at] else continue

@@ -71,6 +71,16 @@ test "another row's mistake isn't blamed on the headings" {
   expect refusal("name\nname") == "line 1: expected headings, such as name,dim,depth"
 }
 
+test "a row that's too long is refused for that, even if it goes on to break a quote" {
+  expect refusal("name,dim\n{each("A", "name")},1,2,\"x")
+    == "line 2: a row has a different number of cells than the header"
+}
+
+test "a first row with a value is blamed for that, before any other mistake" {
+  expect refusal("\n\n" + each("\"a\nb\",3,3", "A,3, 3", "A\u{1b},3", "A,3\nname,x"))
+    .starts_with("line 3: the headings seem to be missing")
+}
+
 test "damaged text is read or refused, without a panic" (position: u8, inserted: Text) {
   var text = "name,dim,cm\n\"A, B\",-3,yes\nC,?,\n"
   text.insert(Int(position) % text.size, inserted)

@@ -8,9 +8,17 @@ pub type Row = Map<Text, Value?>
 // Rows by the names of their examples.
 pub type Rows = Map<Text, Row>
 
+// The first heading of an export. A row that starts with it is taken for headings.
+pub const name_heading = "name"
+
+// Repeated headings are refused in two places, both with these words. If they can't be read as a
+// row, as with name,dim, that's a `sheet.Problem`. If they can, as with name,0,1, it's a
+// `MergeError`, since only the collection knows whether an older program saved such an example.
+pub const headings_seem_repeated = "the headings seem to be repeated"
+
 pub type MergeError =
   | conflict(name: Text, column: Text, saved: Value, given: Value)
-  | repeated_headings
+  | repeated_headings  // See `headings_seem_repeated`.
   | no_such_example(name: Text)
   | no_such_column(column: Text)
   | mixed_column(column: Text, has_number: Text, has_label: Text)
@@ -20,7 +28,8 @@ pub MergeError is Shown {
     match self {
       :conflict(name, column, saved, given) =>
         "{name} is saved with {column} = {saved}, not {given}. To change it, use `correct`"
-      :repeated_headings => "the headings seem to be repeated. A new example can't be called `name`"
+      :repeated_headings =>
+        "{headings_seem_repeated}. A new example can't be called `{name_heading}`"
       :no_such_example(name) => "{no_example_named(name)}. To add it, use `add`"
       :no_such_column(column) => "{no_value_for(column)}. To start that column, use `add`"
       :mixed_column(column, has_number, has_label) =>
@@ -86,8 +95,7 @@ pub fn with_additions(saved: Examples, rows: Rows) -> Examples {
     every name, row in rows { result.get(name) is some(now) and has_values_of(now, row) }
   }
 
-  // Headings such as name,0,1,2 read as a row. An older program may have saved one.
-  if rows.has("name") and not saved.has("name") { fail MergeError.repeated_headings }
+  if rows.has(name_heading) and not saved.has(name_heading) { fail MergeError.repeated_headings }
 
   var examples = saved
   for name, row in rows {

@@ -4,7 +4,7 @@ import csv
 import system
 import ./columns { labels_of, properties_of }
 import ./example { Examples, Value }
-import ./rows { Row, Rows }
+import ./rows { Row, Rows, headings_seem_repeated, name_heading }
 import ./spelling { normalized }
 
 // `columns` has the headings after the first. A row has no entry for those that it leaves blank.
@@ -14,12 +14,13 @@ pub spec fn Sheet.leaves_blank(self, name: Text, column: Text) -> Bool {
   @columns.has(column) and @rows.get(name) is some(row) and not row.has(column)
 }
 
-pub data SheetError { line: Int, problem: Problem, is_at_repeated_headings: Bool = false }
+pub data SheetError { line: Int, problem: Problem }
 
 pub type Problem =
   | not_csv(csv.ErrorKind)
   | no_headings
   | values_for_headings
+  | repeated_headings(cause: Problem)  // See `headings_seem_repeated`, in rows.stet.
   | no_heading(position: Int)
   | no_name
   | unprintable_name
@@ -27,24 +28,23 @@ pub type Problem =
   | not_a_value(column: Text)
 
 pub SheetError is Shown {
+  fn text(self) -> Text { "line {@line}: {@problem}" }
+}
+
+pub Problem is Shown {
   fn text(self) -> Text {
-    reason: Text = match @problem {
+    match self {
       :not_csv(kind) => "{kind.message()}"
       :no_headings => "expected headings, such as name,dim,depth"
       :values_for_headings =>
         "the headings seem to be missing. Start with a row like name,dim,depth"
+      :repeated_headings(cause) => "{headings_seem_repeated} ({cause.text()})"
       :no_heading(position) => "column {position} has a value, but no heading"
       :no_name => "the first cell has to be the example's name"
       :unprintable_name => "a name has a line break or another control character"
       :repeated_name(name) => "there's already a row for {name}"
       :not_a_value(column) => "{column} has to be a whole number, yes, no, ? or blank"
     }
-
-    if @is_at_repeated_headings {
-      return "line {@line}: the headings seem to be repeated ({reason})"
-    }
-
-    "line {@line}: {reason}"
   }
 }
 
@@ -53,49 +53,41 @@ pub fn parse(text: Str) -> Sheet {
     last parse_rows(read) returned sheet and read == text and identical(sheet, result)
   }
 
-  {
-    check_first_row(text)
-    parse_rows(text)
-  } catch e {
+  parse_rows(text) catch e {
     error = match e {
       csv.ParseError(cause) => SheetError { line: cause.line, problem: :not_csv(cause.kind) }
       SheetError(cause) => cause
     }
 
-    fail SheetError { ..error, is_at_repeated_headings: repeats_headings(text, error.line) }
+    fail SheetError { ..error, problem: likeliest_problem(error, text) }
   }
 }
 
-// True if the row on that line starts with `name`, and isn't the first. It may have any length.
-fn repeats_headings(text: Str, line: Int) -> Bool {
-  var reader = csv.reader(text, separator_of(text))
-  {
-    _ = reader.next()
-    while reader.next() {
-      if reader.line == line { return normalized(reader.row[0]) == "name" }
+// A row is often refused because it's an example in place of headings, or the other way around. It
+// has to be read again to tell, since `named_reader` gives no cells of a first row with two alike,
+// such as A,3,3, or of a later row with the wrong length.
+fn likeliest_problem(error: SheetError, text: Str) -> Problem {
+  var reader = csv.reader(text, separator_of(text)), is_first = true
+  while reader.next() catch csv.ParseError(_) { false } {
+    if reader.line == error.line {
+      cells = reader.row.map(cell => normalized(cell))
+      if is_first and looks_like_example(cells) { return :values_for_headings }
+      if not is_first and cells[0] == name_heading { return :repeated_headings(error.problem) }
+      break
     }
-  } catch csv.ParseError(_) {}
 
-  false
-}
-
-// This has a reader of its own, since `named_reader` would take 3,3 for a repeated heading.
-fn check_first_row(text: Str) {
-  var reader = csv.reader(text, separator_of(text))
-  if reader.next() and looks_like_example(reader.row.map(cell => normalized(cell))) {
-    fail SheetError { line: reader.line, problem: :values_for_headings }
+    is_first = false
   }
+
+  error.problem
 }
 
 // An export starts with `name` or a blank, so it's accepted whatever its columns are called.
 fn looks_like_example(cells: [Text]) -> Bool {
-  cells[0] != "name" and cells[0] != "" and cells[1..].any(cell => is_value(cell))
+  cells[0] != name_heading and cells[0] != "" and cells[1..].any(cell => is_value(cell))
 }
 
-fn is_value(cell: Str) -> Bool {
-  _ = parse_cell("", cell) catch Problem(_) { return false }
-  true
-}
+fn is_value(cell: Str) -> Bool { is_unknown(cell) or parse_value(cell) is not none }
 
 fn parse_rows(text: Str) -> Sheet {
   // The text is read to its end. Every read but the headings' and the last gives `add_row` a row.
@@ -115,6 +107,7 @@ fn parse_rows(text: Str) -> Sheet {
   var rows = Rows()
   {
     if reader.names.size < 2 { fail Problem.no_headings }
+    if looks_like_example(reader.names) { fail Problem.values_for_headings }
     for heading in reader.names { check_printable(heading) }
     while reader.next() {
       invariant every add_row(_, _, cells) returned _ {
@@ -187,12 +180,18 @@ fn check_printable(name: Str) {
 fn parse_cell(column: Str, cell: Str) -> Value? {
   claim if cell is "?" | "؟" { succeeds and result is none }
 
+  if is_unknown(cell) { return none }
+  value = parse_value(cell) else fail Problem.not_a_value(column)
+  value
+}
+
+fn is_unknown(cell: Str) -> Bool { cell is "?" | "؟" }
+
+fn parse_value(cell: Str) -> Value? {
   match cell.lower_ascii() {
-    "?" | "؟" => none
     "yes" | "true" | "بله" | "بلی" | "آری" => :label(true)
     "no" | "false" | "خیر" | "نه" => :label(false)
-    else =>
-      :number(Integer.parse_decimal(cell, system.no_limit) else fail Problem.not_a_value(column))
+    else => :number(try Integer.parse_decimal(cell, system.no_limit))
   }
 }
 
@@ -201,7 +200,7 @@ pub fn write(examples: Examples) -> Text {
   var columns = properties_of(examples) + labels_of(examples)
   if columns.is_empty() { columns.push("") }  // `parse` refuses a file with no separator.
   var writer = csv.Writer.for_programs(',', line_ending: :lf)
-  first_heading: List<Text> = [if columns.has("name") { "" } else { "name" }]
+  first_heading: List<Text> = [if columns.has(name_heading) { "" } else { name_heading }]
   writer.write_row(first_heading + columns)
   for name, example in examples {
     var cells: List<Text> = [name]

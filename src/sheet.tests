@@ -134,7 +134,10 @@ test "a name that was accepted reads back from an export, however it was typed" 
 
   // A blank or unprintable name is never saved, so it can't be exported.
   rows = (parse(",{cells[0]}\n{cells[1]},3").rows) catch e {
-    expect e.problem is :no_heading(_) | :no_name | :unprintable_name
+    expect e.problem is :no_heading(_)
+      | :no_name
+      | :unprintable_name
+      | :repeated_headings(:no_heading(_))
     return
   }
 

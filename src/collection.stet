@@ -8,7 +8,7 @@ import ./rows {
 }
 import ./statement { Statement }
 
-// A conjecture stands until it has a counterexample, which is the name of a saved example.
+// A conjecture is refuted once it has a counterexample, which is the name of a saved example.
 pub data Conjecture {
   statement: Statement,
   counterexample: Text?,
@@ -16,12 +16,11 @@ pub data Conjecture {
   is_stated: Bool = false,  // whether the group has entered it
 }
 
-// A theorem stands too, though reports list and count it apart.
-pub fn Conjecture.is_standing(self) -> Bool { @counterexample is none }
+pub fn Conjecture.is_refuted(self) -> Bool { @counterexample is not none }
 
 pub fn Conjecture.is_theorem(self) -> Bool { @source is not none }
 
-pub fn Conjecture.is_open(self) -> Bool { @is_standing() and not @is_theorem() }
+pub fn Conjecture.is_open(self) -> Bool { not @is_refuted() and not @is_theorem() }
 
 // Conjectures are numbered from (1), like equations. A name such as C5 could be an example's.
 pub fn id_of(at: Int) -> Text { "({at + 1})" }
@@ -67,9 +66,11 @@ pub RemovalError is Shown {
 // Conjectures are never removed or moved, so a position identifies one for good.
 pub type Collection { pub readonly examples: Examples, pub readonly conjectures: List<Conjecture> }
   claim every conjecture in @conjectures { conjecture.agrees_with(@examples) }
-  claim every conjecture in @conjectures { conjecture.is_standing() or not conjecture.is_theorem() }
+  claim every conjecture in @conjectures {
+    not (conjecture.is_refuted() and conjecture.is_theorem())
+  }
 
-// No example breaks a standing conjecture, and a refuted one names an example that does.
+// No example breaks an unrefuted conjecture, and a refuted one names an example that does.
 pub spec fn Conjecture.agrees_with(self, examples: Examples) -> Bool {
   if @counterexample is some(name) {
     examples.get(name) is some(example) and @statement.is_broken_by(example)
@@ -91,13 +92,11 @@ pub proof fn Conjecture.agrees_with_equal(self, examples: Examples, same: Exampl
   }
 }
 
-// A refuted statement can't be standing under another number.
+// A refuted statement can't be standing, or a theorem, under another number.
 pub proof fn Collection.refuted_is_not_standing(self) {
   claim every refuted in @conjectures {
     every other in @conjectures {
-      if other.statement == refuted.statement and not refuted.is_standing() {
-        not other.is_standing()
-      }
+      if other.statement == refuted.statement and refuted.is_refuted() { other.is_refuted() }
     }
   }
 }
@@ -120,7 +119,7 @@ pub fn Collection.restore(
   take conjectures: List<Conjecture>,
 ) -> Collection? {
   claim (result is not none) == every saved in old conjectures {
-    saved.agrees_with(old examples) and (saved.is_standing() or not saved.is_theorem())
+    saved.agrees_with(old examples) and not (saved.is_refuted() and saved.is_theorem())
   }
 
   claim if result is some(restored) {
@@ -129,7 +128,7 @@ pub fn Collection.restore(
 
   for saved in conjectures {
     if saved.retested(examples).counterexample != saved.counterexample { return none }
-    if saved.is_theorem() and not saved.is_standing() { return none }
+    if saved.is_theorem() and saved.is_refuted() { return none }
   }
 
   Collection { examples, conjectures }
@@ -150,13 +149,13 @@ pub fn Collection.add(edit self, rows: Rows) {
   claim @conjectures.size == old @conjectures.size and @keeps_marks(old self, stated: none)
   claim every at, was in old @conjectures {
     @conjectures[at].statement == was.statement
-      and (was.is_standing() or @conjectures[at].counterexample == was.counterexample)
+      and (not was.is_refuted() or @conjectures[at].counterexample == was.counterexample)
   }
 
   claim every name, was in old @examples { @examples.get(name) is some(now) and now.extends(was) }
 
   examples = with_additions(@examples, rows)
-  prove every was in @conjectures { was.is_standing() or was.agrees_with(examples) } by {
+  prove every was in @conjectures { not was.is_refuted() or was.agrees_with(examples) } by {
     if was.counterexample is some(name) {
       was.statement.stays_broken(@examples[name], examples[name])
     }
@@ -268,7 +267,7 @@ pub fn Collection.state(edit self, statement: Statement) -> Int {
 // Makes a standing conjecture a theorem, or replaces a theorem's source.
 pub fn Collection.mark_proved(edit self, at: Int, source: Str) {
   require 0 <= at < @conjectures.size
-  claim succeeds == old @conjectures[at].is_standing()
+  claim succeeds == not old @conjectures[at].is_refuted()
   claim identical(@examples, old @examples)
   claim @conjectures
     == if succeeds {
@@ -331,14 +330,15 @@ pub spec fn Collection.remembers(
   }
 }
 
-pub fn Collection.standing(self) -> List<Statement> {
-  claim every one in @conjectures { result.has(one.statement) or not one.is_standing() }
+// Returns the standing conjectures and the theorems.
+pub fn Collection.unrefuted(self) -> List<Statement> {
+  claim every one in @conjectures { result.has(one.statement) or one.is_refuted() }
 
-  @conjectures.filter(one => one.is_standing()).map(one => one.statement)
+  @conjectures.filter(one => not one.is_refuted()).map(one => one.statement)
 }
 
 pub fn Collection.refuted(self) -> List<Statement> {
-  @conjectures.filter(one => not one.is_standing()).map(one => one.statement)
+  @conjectures.filter(one => one.is_refuted()).map(one => one.statement)
 }
 
 pub fn Collection.positions_where(self, is_wanted: fn(Int) -> Bool) -> List<Int> {

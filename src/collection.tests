@@ -6,7 +6,7 @@ fn refuted_by_b() -> Collection {
   collection.add(rows_of("A: depth=2 dim=2"))
   expect collection.propose(depth_at_least_dim())
   collection.add(rows_of("Gap: depth=0"))
-  expect collection.conjectures[0].is_standing()
+  expect not collection.conjectures[0].is_refuted()
   collection.add(rows_of("B: depth=1 dim=3"))
   expect collection.conjectures[0].counterexample == "B"
   collection
@@ -30,7 +30,7 @@ test "a counterexample is kept when an earlier example becomes one too" {
 test "a conjecture returns when its counterexample is corrected or erased" {
   var collection = refuted_by_b()
   collection.correct(rows_of(each("B: depth=3", "B: depth=?")))
-  expect collection.conjectures[0].is_standing()
+  expect not collection.conjectures[0].is_refuted()
 }
 
 test "a conjecture stays refuted after a correction if another example breaks it" {

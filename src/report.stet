@@ -27,7 +27,7 @@ pub fn standing(collection: Collection, only_stated: Bool = false) -> Text {
 }
 
 pub fn refuted(collection: Collection, only_stated: Bool = false) -> Text {
-  positions = positions_to_list(collection, only_stated, one => not one.is_standing())
+  positions = positions_to_list(collection, only_stated, one => one.is_refuted())
   if positions.is_empty() { return none_is("refuted", only_stated) }
   entries(collection, positions)
 }
@@ -114,7 +114,7 @@ fn refutation(statement: Statement, name: Str, examples: Examples) -> Text {
 // Returns the latest refuted conjecture that the statement is a special case of.
 fn rescued_by(statement: Statement, collection: Collection) -> Int? {
   collection.conjectures.find_last_where(
-    one => not one.is_standing() and statement.is_case_of(one.statement)
+    one => one.is_refuted() and statement.is_case_of(one.statement)
   )
 }
 

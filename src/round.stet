@@ -14,21 +14,21 @@ pub data Effort { tried: Int, is_complete: Bool }
 // True if the statement is a special case of a conjecture that stood before, and is now refuted.
 spec fn rescues_fallen(statement: Statement, before: Collection, now: Collection) -> Bool {
   any at, was in before.conjectures {
-    was.is_standing()
+    not was.is_refuted()
       and statement.is_case_of(was.statement)
       and now.conjectures.get(at) is some(fallen)
-      and not fallen.is_standing()
+      and fallen.is_refuted()
   }
 }
 
-// The standing bounds that a new one is compared with.
+// The unrefuted bounds that a new one is compared with.
 spec fn rivals_among(conjectures: [Conjecture], without: [Text]) -> [Statement] {
   conjectures
-    .filter(one => one.is_standing() and not without.any(name => one.statement.mentions(name)))
+    .filter(one => not one.is_refuted() and not without.any(name => one.statement.mentions(name)))
     .map(one => one.statement)
 }
 
-// True if the conjecture is sharper somewhere than the standing ones with lower numbers.
+// True if the conjecture is sharper somewhere than the unrefuted ones with lower numbers.
 spec fn is_progress(collection: Collection, at: Int, without: [Text]) -> Bool {
   newcomer = collection.conjectures.get(at) else return false
   is_sharper_somewhere(
@@ -66,14 +66,14 @@ pub fn conjecture(
   formulas = candidates.list(properties, budget)
   found = find_bounds(
     collection.examples,
-    not_mentioning(without, collection.standing()),
+    not_mentioning(without, collection.unrefuted()),
     not_mentioning(without, collection.refuted()),
     properties,
     formulas,
   )
 
   spec earlier = collection
-  spec rivals = not_mentioning(without, collection.standing())
+  spec rivals = not_mentioning(without, collection.unrefuted())
   admit(edit collection, found)
   proof progress_when_admitted(earlier, found, collection, rivals, without)
   Effort { tried: formulas.count, is_complete: formulas.is_complete }
@@ -117,11 +117,11 @@ fn first_rescues(collection: Collection, before: Collection) -> List<Statement> 
   claim every rescued in result { rescues_fallen(rescued, before, collection) }
 
   conditions = conditions_of(collection.examples)
-  standing = collection.standing()
+  unrefuted = collection.unrefuted()
   var found = List<Statement>()
   for at, was in before.conjectures {
-    if not was.is_standing() or collection.conjectures[at].is_standing() { continue }
-    widest = widest_rescue(was.statement, conditions, standing, collection.examples) else continue
+    if was.is_refuted() or not collection.conjectures[at].is_refuted() { continue }
+    widest = widest_rescue(was.statement, conditions, unrefuted, collection.examples) else continue
     if not found.any(known => widest.is_case_of(known)) { found.push(widest) }
   }
 
@@ -132,14 +132,14 @@ fn first_rescues(collection: Collection, before: Collection) -> List<Statement> 
 fn widest_rescue(
   fallen: Statement,
   conditions: [Condition],
-  standing: [Statement],
+  unrefuted: [Statement],
   examples: Examples,
 ) -> Statement? {
   claim if result is some(rescued) { rescued.is_case_of(fallen) }
 
   options = rescues(fallen, conditions, examples)
   widest = try options.first()
-  if standing.any(known => widest.is_case_of(known)) { none } else { widest }
+  if unrefuted.any(known => widest.is_case_of(known)) { none } else { widest }
 }
 
 // Enters the group's own statement, and returns its position. If it's new and is refuted, it's
@@ -179,9 +179,9 @@ pub fn state(edit collection: Collection, statement: Statement) -> Int {
 
   known = collection.conjectures.size
   at = collection.state(statement)
-  if at < known or collection.conjectures[at].is_standing() { return at }
+  if at < known or not collection.conjectures[at].is_refuted() { return at }
   conditions = conditions_of(collection.examples)
-  if widest_rescue(statement, conditions, collection.standing(), collection.examples)
+  if widest_rescue(statement, conditions, collection.unrefuted(), collection.examples)
       is some(widest) {
     admit(edit collection, [widest])
   }

@@ -16,7 +16,7 @@ test "a conjecture that has just fallen is rescued, even if an identity is as sh
   before = collection
   collection.add(rows_of("B: depth=3 dim=9 grade=3 cm=no"))
   _ = conjecture(edit collection, before, 0)
-  expect collection.standing().map(one => one.text()) == ["depth >= grade", "depth >= dim if cm"]
+  expect collection.unrefuted().map(one => one.text()) == ["depth >= grade", "depth >= dim if cm"]
 }
 
 // The model keeps plain Ints, with 1 and 0 for a label, and has its own arithmetic.
@@ -344,7 +344,7 @@ fn model_rivals(conjectures: [Conjecture], without: [Text]) -> List<Statement> {
 
 // No formula within the budget both fits, and is sharper somewhere than all that stands.
 fn expect_nothing_missed(
-  standing: [Statement],
+  unrefuted: [Statement],
   model: Map<Text, Facts>,
   properties: [Text],
   formulas: [Formula],
@@ -352,7 +352,7 @@ fn expect_nothing_missed(
   for target in properties {
     for direction in Direction.all {
       sign = if direction is :at_most { 1 } else { -1 }
-      rivals = standing.filter(rival => model_sign(rival, target) == sign)
+      rivals = unrefuted.filter(rival => model_sign(rival, target) == sign)
       for bound in formulas {
         if bound.mentions(target) { continue }
         if direction is :at_most and bound is :binary(:least, _, _) { continue }

@@ -26,32 +26,32 @@ data Lead { statement: Statement, equalities: Int }
 
 type Fit = broken | no_sharper | sharper(equalities: Int)
 
-// The new bounds so far, and the frontier that they make together with the standing ones.
-type Findings { standing: [Statement], found: List<Statement>, frontier: Frontier }
-  claim @frontier.recorded == @standing + @found
-  claim each_is_sharper(@found, @standing, @frontier.examples)
+// The new bounds so far, and the frontier that they make together with the unrefuted ones.
+type Findings { unrefuted: [Statement], found: List<Statement>, frontier: Frontier }
+  claim @frontier.recorded == @unrefuted + @found
+  claim each_is_sharper(@found, @unrefuted, @frontier.examples)
 
 spec fn is_rescue(statement: Statement, refuted: [Statement]) -> Bool {
   any broken in refuted { statement.is_case_of(broken) }
 }
 
-// Returns new bounds on the targets. Each is sharper somewhere than the standing statements and the
-// new ones before it, so that a short formula is preferred to a long one that does no better.
+// Returns new bounds on the targets. Each is sharper somewhere than the unrefuted statements and
+// the new ones before it, so that a short formula is preferred to a long one that does no better.
 pub fn find_bounds(
   examples: Examples,
-  standing: [Statement],
+  unrefuted: [Statement],
   refuted: [Statement],
   targets: [Text],
   candidates: Candidates,
 ) -> List<Statement> {
-  claim each_is_sharper(result, standing, examples)
+  claim each_is_sharper(result, unrefuted, examples)
 
   // Only rescues are outside the budget.
   claim every statement in result {
     candidates.has(statement.bound) or is_rescue(statement, refuted)
   }
 
-  var findings = Findings.new(examples, standing)
+  var findings = Findings.new(examples, unrefuted)
 
   // A label that has only just arrived may rescue a statement that was refuted long ago.
   conditions = conditions_of(examples)
@@ -91,18 +91,18 @@ fn best_first(take leads: List<Lead>) -> List<Statement> {
   leads.map(lead => lead.statement)
 }
 
-fn Findings.new(examples: Examples, standing: [Statement]) -> Findings {
-  claim identical(result.frontier.examples, examples) and result.standing == standing
+fn Findings.new(examples: Examples, unrefuted: [Statement]) -> Findings {
+  claim identical(result.frontier.examples, examples) and result.unrefuted == unrefuted
   claim result.found.is_empty()
 
   var frontier = Frontier.new(examples)
-  for statement in standing { frontier.record(statement) }
+  for statement in unrefuted { frontier.record(statement) }
 
-  Findings { standing, found: [], frontier }
+  Findings { unrefuted, found: [], frontier }
 }
 
 fn Findings.keep_sharper(edit self, statements: [Statement]) {
-  claim identical(@frontier.examples, old @frontier.examples) and @standing == old @standing
+  claim identical(@frontier.examples, old @frontier.examples) and @unrefuted == old @unrefuted
   claim every one in @found { (old @found).has(one) or statements.has(one) }
 
   for statement in statements {
@@ -114,7 +114,7 @@ fn Findings.keep_sharper(edit self, statements: [Statement]) {
 
 // Leaves out the bounds that later ones have beaten on every example.
 fn Findings.unbeaten(self) -> List<Statement> {
-  claim each_is_sharper(result, @standing, @frontier.examples)
+  claim each_is_sharper(result, @unrefuted, @frontier.examples)
   claim every one in result { @found.has(one) }
 
   var kept = List<Statement>()
@@ -124,8 +124,8 @@ fn Findings.unbeaten(self) -> List<Statement> {
     if @frontier.beats_everywhere(statement) { continue }
     proof sharper_than_fewer(
       statement,
-      @standing + @found[..at],
-      @standing + kept,
+      @unrefuted + @found[..at],
+      @unrefuted + kept,
       @frontier.examples,
     )
     kept.push(statement)

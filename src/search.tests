@@ -1,10 +1,10 @@
 import ./columns { properties_of }
 import ./helpers { depth_at_least_dim, depth_at_most_dim, examples_of }
 
-fn found_in(text: Str, standing: [Statement] = []) -> List<Text> {
+fn found_in(text: Str, unrefuted: [Statement] = []) -> List<Text> {
   examples = examples_of(text)
   targets = properties_of(examples)
-  find_bounds(examples, standing, [], targets, candidates.list(targets, 5000))
+  find_bounds(examples, unrefuted, [], targets, candidates.list(targets, 5000))
     .map(one => one.text())
 }
 

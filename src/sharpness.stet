@@ -48,10 +48,14 @@ pub spec fn is_sharper_somewhere(
   }
 }
 
-// True if each statement is sharper somewhere than the standing ones and those found before it.
-pub spec fn each_is_sharper(found: [Statement], standing: [Statement], examples: Examples) -> Bool {
+// True if each statement is sharper somewhere than the unrefuted ones and those found before it.
+pub spec fn each_is_sharper(
+  found: [Statement],
+  unrefuted: [Statement],
+  examples: Examples,
+) -> Bool {
   every at, statement in found {
-    is_sharper_somewhere(statement, standing + found[..at], examples)
+    is_sharper_somewhere(statement, unrefuted + found[..at], examples)
   }
 }
 

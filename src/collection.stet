@@ -20,7 +20,8 @@ pub fn Conjecture.is_refuted(self) -> Bool { @counterexample is not none }
 
 pub fn Conjecture.is_theorem(self) -> Bool { @source is not none }
 
-pub fn Conjecture.is_open(self) -> Bool { not @is_refuted() and not @is_theorem() }
+// As in the reports, a theorem doesn't count as standing.
+pub fn Conjecture.is_standing(self) -> Bool { not @is_refuted() and not @is_theorem() }
 
 // Conjectures are numbered from (1), like equations. A name such as C5 could be an example's.
 pub fn id_of(at: Int) -> Text { "({at + 1})" }

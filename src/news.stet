@@ -139,7 +139,7 @@ fn totals(collection: Collection, effort: Effort) -> Text {
     "and then the budget ran out"
   }
 
-  standing = collection.conjectures.count(one => one.is_open())
+  standing = collection.conjectures.count(one => one.is_standing())
   theorems = collection.conjectures.count(one => one.is_theorem())
   proved = if theorems > 0 { ", {theorems} proved" } else { "" }
   "Tried {effort.tried.with_noun("formula", "formulas")}, {reach}.\n"

@@ -21,7 +21,7 @@ pub fn position_of(id: Str, collection: Collection) -> Int? {
 }
 
 pub fn standing(collection: Collection, only_stated: Bool = false) -> Text {
-  positions = positions_to_list(collection, only_stated, one => one.is_open())
+  positions = positions_to_list(collection, only_stated, one => one.is_standing())
   if positions.is_empty() { return none_is("standing", only_stated) }
   entries(collection, most_equalities_first(collection, positions))
 }
@@ -84,7 +84,7 @@ fn entry(collection: Collection, at: Int, max_names: Size) -> Text {
   fits = collection.examples.count((_, example) => statement.verdict(example) is :strict | :equal)
   equal = equality_cases(statement, collection.examples)
   var remark = mark_of(conjecture)
-  if rescued_by(statement, collection) is some(was) { remark += "rescues {id_of(was)}; " }
+  if refuted_original(statement, collection) is some(was) { remark += "rescues {id_of(was)}; " }
   remark += "fits {fits.with_noun("example", "examples")}; "
   remark += if equal.is_empty() {
     "never equal"
@@ -112,7 +112,7 @@ fn refutation(statement: Statement, name: Str, examples: Examples) -> Text {
 }
 
 // Returns the latest refuted conjecture that the statement is a special case of.
-fn rescued_by(statement: Statement, collection: Collection) -> Int? {
+fn refuted_original(statement: Statement, collection: Collection) -> Int? {
   collection.conjectures.find_last_where(
     one => one.is_refuted() and statement.is_case_of(one.statement)
   )

@@ -44,7 +44,7 @@ test "an id may be typed as it's printed" {
   expect position_of(each("(3", "3)", "((3))", "()", "(4)"), sample()) is none
 }
 
-type Status = open | theorem | refuted
+type Status = standing | theorem | refuted
 data Drawn { status: Status, is_stated: Bool }
 type SomeDrawn = List<Drawn> where it.size <= 4
 
@@ -68,7 +68,7 @@ test "a list has all that it's asked for, or else truly says that there's none" 
 ) {
   collection = collection_of(drawn)
   (status, word, printed) = each(
-    (Status.open, "standing", standing(collection, only_stated)),
+    (Status.standing, "standing", standing(collection, only_stated)),
     (Status.refuted, "refuted", refuted(collection, only_stated)),
   )
 

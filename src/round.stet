@@ -172,7 +172,7 @@ pub fn state(edit collection: Collection, statement: Statement) -> Int {
         or (at == result + 1
           and result == old collection.conjectures.size
           and collection.conjectures[at].statement.is_case_of(statement)
-          and collection.conjectures[at].is_open()
+          and collection.conjectures[at].is_standing()
           and not collection.conjectures[at].is_stated)
     }
   }

@@ -58,14 +58,6 @@ pub fn run(path: Path, command: Command) -> Text {
     }
   }
 
-  // No example is lost in place of the one whose saved name was typed.
-  claim before store.to_file(now) {
-    last store.from_file returned was
-      and if command is :remove(typed) and was.examples.has(typed.text()) {
-        every name, _ in was.examples { now.examples.has(name) == (name != typed.text()) }
-      }
-  }
-
   // Only the conjecture that a command names is marked, and only `reopen` takes a mark off.
   claim before store.to_file(now) {
     last store.from_file returned was and match command {

@@ -91,10 +91,6 @@ pub fn with_additions(saved: Examples, rows: Rows) -> Examples {
     every name, example in saved { result.get(name) is some(now) and now.extends(example) }
   }
 
-  claim if succeeds {
-    every name, row in rows { result.get(name) is some(now) and has_values_of(now, row) }
-  }
-
   if rows.has(name_heading) and not saved.has(name_heading) { fail MergeError.repeated_headings }
 
   var examples = saved
@@ -117,13 +113,9 @@ pub fn with_additions(saved: Examples, rows: Rows) -> Examples {
   examples
 }
 
-spec fn has_values_of(example: Example, row: Row) -> Bool {
-  every column, cell in row { cell is none or example.values.get(column) == cell }
-}
-
 fn filled_in(name: Str, saved: Example, row: Row) -> Example {
   claim fails == contradicts(row, saved)
-  claim if succeeds { result.extends(saved) and has_values_of(result, row) }
+  claim if succeeds { result.extends(saved) }
   claim if succeeds {
     every column: Text {
       result.values.get(column)

@@ -27,27 +27,27 @@
 14. A printed statement can be pasted into `state`, and means that same conjecture. No two print alike.
 
 ## Other rules
-- `add` refuses a value that differs from the saved one, and takes a `?` as it does a blank cell.
-- `correct` refuses a `?` too in a column where no saved example has a value, even if an earlier
-  correction erased the last one. It ignores a column whose cells are all blank.
-- `correct` lists the gaps that it filled after that example's other changes.
+### Rows
+- A label is yes, no, true, false, بله, بلی, آری, خیر or نه. A column of 0s and 1s is numbers, and
+  Persian digits are understood.
 - One mistake, such as the decimal 2.0 or a name on two rows, refuses the whole file.
-- If a later row starts with `name` and can't be read, `add` and `correct` say that the headings seem
-  to be repeated, and then what's wrong with the row.
-- If an older program saved an example called `name`, `add` takes rows for it as for any other, and
-  so can't notice that they're headings. Only a collection that has it accepts an export with it.
+- `add` takes a `?` as it does a blank cell.
+- `correct` refuses even a `?` in a column where no saved example has a value, and ignores a column
+  whose cells are all blank. A column whose last value was erased or removed counts as having none.
+- The headings seem to be missing, and the file is refused, if any cell of the first row after its
+  first reads as a value or a `?`. But a first row that starts with `name` or a blank is headings.
+- A later row that starts with `name` is refused as repeated headings, whatever its values and the
+  first heading are. If it can't be read, `add` and `correct` also say what's wrong with it.
 - Cells are separated by whichever of a comma, a semicolon or a tab comes first outside quotes.
 - A file of one column is refused, since its separator may be an unknown one. So if no example has a
   value, `export` prints a blank second column.
 - Case matters in names. They're saved with Latin digits, with Persian ی and ک for the Arabic
   letters, with accents joined to their letters, and without direction marks or surrounding spaces.
 - U+200B, U+200C (the half-space), U+200D, U+2060 and U+FEFF are dropped wherever surrounding spaces
-  are, in any mixture. Inside a name they count. A name that was saved with one at an end keeps it,
-  so no row or `--without` can name it, and `state` only in a statement that's pasted as printed.
-- A column's name is printed in quotes if it could be misread: if it has a space, a sign, a quote or
-  an unmatched parenthesis, starts with a digit or a parenthesis, is `if`, `and` or `not`, or has a
-  zero-width character at an end. A quote inside is doubled. `reg(I)` and `max` need none.
-- An invisible left-to-right mark follows each Persian name in a report.
+  are, in any mixture. Inside a name they count.
+
+### Conjectures and theorems
+- A conjecture's number may be typed as `3` or `(3)`.
 - A conjecture's rescues go on standing when it stands again.
 - A conjecture goes on standing when a sharper one is found, and a run has no cap on the bounds that
   it keeps.
@@ -58,9 +58,18 @@
   So `x <= b - c^2` may stand after `x <= b` is refuted by an example without c.
 - No conjecture can be removed. Those about a column whose values were all erased or removed stand,
   even if they were once refuted, and "fit 0 examples".
-- A removal isn't a correction, so `remove` refuses a counterexample even if another example breaks
-  the same conjectures, and names each of them. An example that breaks a conjecture without being its
-  counterexample can go.
+- A source is saved as it's typed, but without direction marks or surrounding spaces.
+- A refusal of rows that would break a theorem names each example that does.
+
+### Removals
+- `remove` reads a name as rows do, unless it's typed exactly as it's saved.
+- It refuses a counterexample even if another example breaks the same conjectures, and names each of
+  them. An example that breaks a conjecture without being its counterexample can go.
+- A name that's added again after its removal is a new example, and comes last.
+
+### The search
+- Its formulas have at most five parts: properties, the constants 0, 1 and 2, `+`, `-`, `*`, squares,
+  halves rounded either way, `min` and `max`.
 - An inequality bounds each property that it adds or subtracts, so it isn't proposed again
   rearranged. A multiple is different: `m <= floor(n / 2)` and `n >= 2 * m` may both stand.
   That goes by the terms as they're written, even if a stated formula repeats a property.
@@ -75,14 +84,31 @@
 - Every refuted conjecture is tried for a rescue on every run, outside the budget, unless it mentions
   what `--without` leaves out. A formula that never stood is tried with one condition if it has at
   most three parts.
-- A stated formula's parts are counted as the search's are. A rounding is one part with its divisor,
-  a leading `-` is two, and parentheses are none.
+
+### Statements
+- A statement has one property, `<=` or `>=`, a formula, and up to two conditions on different labels,
+  with any spacing and parentheses. The formula can't name that property, or have a square inside a
+  square.
+- Constants run from 0 to 1,000,000,000, and `floor` and `ceil` may divide by any of them but 0.
+- A formula may have 50 parts, counted as the search's are. A rounding is one part with its divisor,
+  a leading `-` means `0 -` and is two, and parentheses are none.
+- A new statement is entered whether or not it's sharp. If it's refuted, it gets its widest rescue.
+- One that prints as a saved conjecture does is that conjecture. Any other arrangement is new.
 - Parentheses that reports leave out make no difference, so `a + (b - c)` is `a + b - c`. Nor does
   the order of two conditions, which are printed in order of label.
 - A `-` may lead a whole formula, or one in parentheses, `min` or `max`. A `/` ends a `floor` or a
   `ceil`, and a sum before it needs parentheses. So `a * -b` and `floor(-a / 2)` are refused.
 - Stating a refuted conjecture again only marks it, and looks for no rescue. A rescue isn't marked as
   stated unless we state it.
-- A source is saved as it's typed, but without direction marks or surrounding spaces.
+
+### Reports
+- A column's name is printed in quotes if it could be misread: if it has a space, a sign, a quote or
+  an unmatched parenthesis, starts with a digit or a parenthesis, is `if`, `and` or `not`, or has a
+  zero-width character at an end. A quote inside is doubled. `reg(I)` and `max` need none.
+- An invisible left-to-right mark follows each Persian name in a report.
+- `correct` lists the gaps that it filled after that example's other changes. It lists the blank
+  cells that kept a value in the examples' saved order, and then by the column's name.
+- `remove` prints `Removed NAME.`, and how many examples are left.
+- `theorems` lists by number, and a run's totals count theorems apart from the standing conjectures.
 - An empty list is `No conjecture is standing.` or `No conjecture is refuted.`, and with `--stated`
-  it's `No stated conjecture is …`, whatever else is saved. Theorems don't count as standing there.
+  it's `No stated conjecture is …`, whatever else is saved.

@@ -36,8 +36,9 @@
   whose cells are all blank. A column whose last value was erased or removed counts as having none.
 - The headings seem to be missing, and the file is refused, if any cell of the first row after its
   first reads as a value or a `?`. But a first row that starts with `name` or a blank is headings.
-- A later row that starts with `name` is refused as repeated headings, whatever its values and the
-  first heading are. If it can't be read, `add` and `correct` also say what's wrong with it.
+- `add` takes a row that would start an example called `name` for repeated headings, whatever its
+  values and the first heading are. If a later row starts with `name` and can't be read, `add` and
+  `correct` say that the headings seem to be repeated, and then what's wrong with the row.
 - Cells are separated by whichever of a comma, a semicolon or a tab comes first outside quotes.
 - A file of one column is refused, since its separator may be an unknown one. So if no example has a
   value, `export` prints a blank second column.
